@@ -1,0 +1,59 @@
+// These tests run the real server beside an empty database, on a simulated network and clock.
+import json
+import keys { FakeKeys }
+import tasks
+import server/db { Schema }
+import server/scenarios {
+  Reply, TestClient, anonymous, as_user, becomes_true, day, kill, start, wait,
+}
+import server/test_db
+
+with scenarios
+
+const admin_token: Str = "the admin's token for tests"
+
+// The test database accepts any client, so its password is empty.
+with Keys, KeyChecks =
+  FakeKeys.with_keys([("DATABASE_URL", "".bytes), ("ADMIN_TOKEN", admin_token.bytes)])
+
+fn with_server(scene: fn()) { test_db.run(main, database.Migrations.steps, scene) }
+
+fn with_token(name: Str, token: Str) -> TestClient {
+  as_user(name).with_header("authorization", "Bearer {token}")
+}
+
+fn admin() -> TestClient { with_token("admin", admin_token) }
+
+fn add_account(name: Str, role: Role = :animator) -> TestClient {
+  body = json.object().text("name", name).text("role", role.name).finish()
+  id = admin().post("/accounts", body).int_at("id")
+  with_token(name, admin().post("/accounts/{id}/token", "").text_at("token"))
+}
+
+// Returns the shot's path.
+fn add_shot(name: Str = "balcony") -> Text {
+  "/shots/{admin().post("/shots", json.object().text("name", name).finish()).int_at("id")}"
+}
+
+// ## Accounts and shots
+
+test "only staff hand out tokens, and a new token ends the last one" {
+  with_server(() => {
+    ann = add_account("ann")
+    expect ann.get("/shots").status() == 200 and anonymous().get("/shots").status() == 401
+    expect ann.post("/accounts/2/token", "").status() == 403
+    expect admin().post("/accounts/2/token", "").status() == 201
+    expect ann.get("/shots").status() == 401
+  })
+}
+
+test "an animator adds a shot once, and the pipeline can only look" {
+  with_server(() => {
+    (ann, pipeline) = (add_account("ann"), add_account("pat", :pipeline))
+    expect ann.post("/shots", `{"name":"balcony"}`).status() == 201
+    expect ann.post("/shots", `{"name":"balcony"}`).text_at("code") == "name_taken"
+    expect pipeline.post("/shots", `{"name":"stairs"}`).status() == 403
+    expect pipeline.get("/shots").int_at("items.size") == 1
+    expect pipeline.get("/shots").text_at("items.0.name") == "balcony"
+  })
+}

@@ -1,0 +1,33 @@
+// The routes for shots. A shot keeps its objects apart from those of every other shot.
+import error
+import json { Json }
+import sql { Row }
+import server/db { Page, Tx }
+import server/http { Created, SignedIn }
+import server/owned
+import server/row_ids { Id }
+import server/verbs { Verbs }
+import ./access { Animator, Shots }
+import ./names { Name }
+
+pub fn add_routes(edit router: http.Router<Text>) {
+  router.read("GET /shots", list_shots)
+  router.change("POST /shots", add_shot)
+}
+
+pub data Shot is Json, Row { id: Id<Shots>, name: Name }
+
+fn list_shots(_: SignedIn<Text>, paging: owned.Wanted<100>) -> Page<Shot> {
+  db.page<Shot>(access.shots(), "id", paging.page())
+}
+
+data NewShot is Json { name: Name }
+
+fn add_shot(animator: Animator, edit tx: Tx, new: NewShot) -> Created<Shot> {
+  added = tx.execute_one<Shot>("""
+    insert into {access.shots_to_change(animator)} (name) values ({new.name})
+    on conflict (name) do nothing returning *
+    """)
+
+  Created(added else fail error.conflict("A shot already has that name.", code: "name_taken"))
+}
