@@ -1,0 +1,33 @@
+// Frame numbers, and ranges of them.
+import json { Json }
+import sql { Row }
+
+// A pre-roll has negative frames, and a shot that's numbered by timecode has millions.
+pub type Frame = Int where -1_000_000_000 <= it <= 1_000_000_000
+
+// Both ends are included, as animators count.
+pub data Frames { first: Frame, last: Frame } where first <= last, "can't end before it begins"
+pub Frames is Json
+
+pub Frames is Row {
+  first as "first_frame"
+  last as "last_frame"
+}
+
+pub fn Frames.new(first: Frame, last: Frame) -> Frames {
+  require first <= last
+
+  Frames { first, last }
+}
+
+pub fn Frames.has(self, frame: Frame) -> Bool { @first <= frame <= @last }
+
+// The frames that are in both, if there are any.
+pub fn Frames.overlap(self, other: Frames) -> Frames? {
+  (first, last) = (max(@first, other.first), min(@last, other.last))
+  if first <= last { Frames { first, last } } else { none }
+}
+
+expect Frames(1, 10).overlap(Frames(10, 20)) == Frames(10, 10)
+expect Frames(1, 10).overlap(Frames(-5, 20)) == Frames(1, 10)
+expect Frames(1, 10).overlap(Frames(11, 20)) is none

@@ -1,0 +1,36 @@
+// A rig is all of a shot's attachments, as they stood at one revision.
+import json { Json }
+import sql { Row }
+import ./frames { Frame, Frames }
+import ./names { Name }
+
+// The child follows the parent over these frames, as a cup follows a hand.
+pub data Attachment is Json, Row {
+  id: Int,
+  child: Name,
+  parent: Name,
+  frames: Frames,
+  author_id: Int,
+}
+
+pub type Rig { pub readonly attachments: List<Attachment>, by_child: Map<Name, List<Attachment>> }
+
+pub fn Rig.new(take attachments: List<Attachment>) -> Rig {
+  by_child = attachments.group_by(link => link.child)
+  Rig { attachments, by_child }
+}
+
+pub fn Rig.with_child(self, child: Name) -> [Attachment] {
+  if @by_child.get(child) is some(links) { links } else { [] }
+}
+
+// Each object that an attachment names, in order of name.
+pub fn Rig.objects(self) -> List<Name> {
+  var named = Set<Name>()
+  for link in @attachments {
+    named.add(link.child)
+    named.add(link.parent)
+  }
+
+  named.keys().sorted()
+}
