@@ -1,0 +1,60 @@
+import ./model { Wish, attach }
+
+fn circle(found: [(Frames, List<Int>)]) -> Refusal { refused_for(:circle, found) }
+
+fn refused_for(reason: Reason, found: [(Frames, List<Int>)]) -> Refusal {
+  conflicts = found.map(((frames, attachment_ids)) => Conflict { frames, attachment_ids })
+  Refusal { reason, conflicts }
+}
+
+test "a circle that lasts one frame is refused" {
+  rig = Rig([attach(1, "cup", "hand", 1, 50), attach(2, "hand", "railing", 50, 99)])
+  expect refusal(rig, attach(3, "railing", "cup", 1, 99)) == circle([(Frames(50, 50), [1, 2])])
+}
+
+test "attachments that go round, but are never all active, are accepted" {
+  rig = Rig([attach(1, "cup", "hand", 1, 49), attach(2, "hand", "railing", 50, 99)])
+  expect refusal(rig, attach(3, "railing", "cup", 1, 99)) is none
+}
+
+test "each circle is reported, and the frames between them aren't" {
+  rig = Rig([attach(1, "cup", "hand", 30, 32), attach(2, "cup", "hand", 5, 12)])
+  expect refusal(rig, attach(3, "hand", "cup", 10, 99))
+    == circle([(Frames(10, 12), [2]), (Frames(30, 32), [1])])
+}
+
+test "an object can't follow itself" {
+  expect refusal(Rig([]), attach(1, "cup", "cup", 3, 7)) == circle([(Frames(3, 7), [])])
+}
+
+test "a cup can change hands between two frames, but not on one" {
+  rig = Rig([attach(1, "cup", "left hand", 1, 20)])
+  expect refusal(rig, attach(2, "cup", "right hand", 21, 40)) is none
+  expect refusal(rig, attach(2, "cup", "right hand", 20, 40))
+    == refused_for(:already_attached, [(Frames(20, 20), [1])])
+}
+
+fn model_refusal(links: [Attachment], new: Attachment) -> Refusal? {
+  taken = model.runs<List<Int>>(frame => {
+    _ = try model.active([new], new.child, frame)
+    [(try model.active(links, new.child, frame)).id]
+  })
+
+  if not taken.is_empty() { return refused_for(:already_attached, taken) }
+
+  closed = model.runs<List<Int>>(frame => {
+    if not model.is_in_circle(links + [new], new.child, frame) { return none }
+    model.chain(links + [new], new.child, frame)[1..].map(link => link.id)
+  })
+
+  if closed.is_empty() { none } else { circle(closed) }
+}
+
+test "refusals agree with the model" (wishes: List<Wish>) {
+  var links = List<Attachment>()
+  for id, wish in wishes {
+    new = wish.attachment(id)
+    expect refusal(Rig(links), new) == model_refusal(links, new)
+    if model.accepts(links, new) { links.push(new) }
+  }
+}
