@@ -31,3 +31,12 @@ pub fn Frames.overlap(self, other: Frames) -> Frames? {
 expect Frames(1, 10).overlap(Frames(10, 20)) == Frames(10, 10)
 expect Frames(1, 10).overlap(Frames(-5, 20)) == Frames(1, 10)
 expect Frames(1, 10).overlap(Frames(11, 20)) is none
+
+// The frames that are in either, if there's no gap between them.
+pub fn Frames.joined(self, other: Frames) -> Frames? {
+  if @last + 1 < other.first or other.last + 1 < @first { return none }
+  Frames(min(@first, other.first), max(@last, other.last))
+}
+
+expect Frames(1, 10).joined(Frames(11, 20)) == Frames(1, 20)
+expect Frames(1, 10).joined(Frames(12, 20)) is none

@@ -2,6 +2,7 @@
 // shares the code's records, and none of its logic.
 import ./frames { Frame, Frames }
 import ./names { Name }
+import ./plans { Step }
 import ./rigs { Attachment }
 
 // With so few objects and frames, generated attachments often meet.
@@ -79,4 +80,24 @@ pub fn runs<T: Equal + Copy + Owned>(answer_on: fn(Frame) -> T?) -> List<(Frames
   }
 
   found
+}
+
+// How many attachments lead from the object up to the revised one, if it's reached on this frame.
+fn distance(links: [Attachment], object: Str, revised: Str, frame: Int) -> Int? {
+  if object == revised { return 0 }
+  1 + (try chain(links, object, frame).find_where(link => link.parent == revised))
+}
+
+pub fn plan(links: [Attachment], revised: Str, ranges: [Frames]) -> List<List<Step>> {
+  var stages = List.filled(Prop.all.size, List<Step>())
+  for prop in Prop.all.sorted_by(each => each.name) {
+    reached = runs<Int>(frame => {
+      if not ranges.any(range => range.first <= frame <= range.last) { return none }
+      distance(links, prop.name, revised, frame)
+    })
+
+    for (frames, stage) in reached { stages[stage].push(Step { object: prop.name, frames }) }
+  }
+
+  stages.filter(stage => not stage.is_empty())
 }

@@ -13,15 +13,24 @@ pub data Attachment is Json, Row {
   author_id: Int,
 }
 
-pub type Rig { pub readonly attachments: List<Attachment>, by_child: Map<Name, List<Attachment>> }
+pub type Rig {
+  pub readonly attachments: List<Attachment>,
+  by_child: Map<Name, List<Attachment>>,
+  by_parent: Map<Name, List<Attachment>>,
+}
 
 pub fn Rig.new(take attachments: List<Attachment>) -> Rig {
   by_child = attachments.group_by(link => link.child)
-  Rig { attachments, by_child }
+  by_parent = attachments.group_by(link => link.parent)
+  Rig { attachments, by_child, by_parent }
 }
 
 pub fn Rig.with_child(self, child: Name) -> [Attachment] {
   if @by_child.get(child) is some(links) { links } else { [] }
+}
+
+pub fn Rig.with_parent(self, parent: Name) -> [Attachment] {
+  if @by_parent.get(parent) is some(links) { links } else { [] }
 }
 
 // Each object that an attachment names, in order of name.

@@ -1,0 +1,41 @@
+import ./frames { Frame }
+import ./model { Prop, SmallFrame, Wish, attach }
+
+fn redo(object: Name, first: Frame, last: Frame) -> Step {
+  Step { object, frames: Frames(first, last) }
+}
+
+test "a revision narrows on its way down, and never goes up" {
+  rig = Rig([attach(1, "cup", "hand", 10, 50), attach(2, "hand", "railing", 40, 80)])
+  expect stages(rig, "railing", [Frames(1, 60)])
+    == [[redo("railing", 1, 60)], [redo("hand", 40, 60)], [redo("cup", 40, 50)]]
+  expect stages(rig, "railing", [Frames(1, 39)]) == [[redo("railing", 1, 39)]]
+  expect stages(rig, "cup", [Frames(1, 60)]) == [[redo("cup", 1, 60)]]
+}
+
+test "two objects that take turns to lead are each recomputed in two stages" {
+  rig = Rig([
+    attach(1, "hand", "cart", 1, 10),
+    attach(2, "cup", "hand", 1, 10),
+    attach(3, "cup", "cart", 11, 20),
+    attach(4, "hand", "cup", 11, 20),
+  ])
+
+  expect stages(rig, "cart", [Frames(1, 20)]) == [
+    [redo("cart", 1, 20)],
+    [redo("cup", 11, 20), redo("hand", 1, 10)],
+    [redo("cup", 1, 10), redo("hand", 11, 20)],
+  ]
+}
+
+test "unsorted ranges are joined where they touch, but not across a gap" {
+  expect stages(Rig([]), "cup", [Frames(12, 15), Frames(6, 10), Frames(1, 5), Frames(2, 3)])
+    == [[redo("cup", 1, 10), redo("cup", 12, 15)]]
+}
+
+test "a plan agrees with the model" (wishes: List<Wish>, ends: List<(SmallFrame, SmallFrame)>) {
+  (links, ranges) = (model.granted(wishes), ends.map(model.between))
+  for prop in Prop.all {
+    expect stages(Rig(links), prop.name, ranges) == model.plan(links, prop.name, ranges)
+  }
+}
