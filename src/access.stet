@@ -23,6 +23,10 @@ expect animator_rank == Int(Role.animator)
 // An animator, or one of the staff.
 pub type Animator = verbs.HasRole<Text, animator_rank>
 
+pub fn account_id(animator: Animator) -> Int {
+  animator.caller.id.to_int() else panic("sign_in names each caller by their account's id")
+}
+
 // The first migration adds this account, which is staff.
 const admin_id: Str = "1"
 
@@ -67,3 +71,12 @@ pub Shots is row_ids.Table {
 
 pub fn shots() -> sql.Rows<Shots> { Shots.rows().read_only() }
 pub fn shots_to_change(_: Animator) -> sql.Writable<Shots, sql.Everyone> { Shots.rows() }
+
+pub type Revisions {}
+Revisions is tables.Shared { name = "revision" }
+
+pub fn revisions(shot_id: Int) -> sql.Rows<Revisions> {
+  Revisions.rows().where("shot_id = {shot_id}").read_only()
+}
+
+pub fn revisions_to_add(_: Animator) -> sql.Writable<Revisions, sql.Everyone> { Revisions.rows() }

@@ -27,5 +27,20 @@ pub Migrations is db.Schema {
       "create_shot",
       "create table shot (id bigserial primary key, name text not null unique)",
     ),
+    db.step(
+      "create_revision",
+      """
+        alter table shot add last_revision bigint not null default 0;
+        create table revision (
+          shot_id bigint not null references shot,
+          number bigint not null,
+          cause text not null,
+          object text not null,
+          ranges jsonb not null,
+          author_id bigint not null references account,
+          made_at timestamptz not null default now(),
+          primary key (shot_id, number))
+        """,
+    ),
   ]
 }

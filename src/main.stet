@@ -11,11 +11,13 @@ import server/http
 import ./access { Role }
 import ./accounts
 import ./database
+import ./revisions
 import ./shots
 
 fn add_routes(edit router: http.Router<Text>) {
   accounts.add_routes(edit router)
   shots.add_routes(edit router)
+  revisions.add_routes(edit router)
   router.health("/healthz", () => true)
 }
 

@@ -7,6 +7,7 @@ import server/scenarios {
   Reply, TestClient, anonymous, as_user, becomes_true, day, kill, start, wait,
 }
 import server/test_db
+import ./frames { Frame, Frames }
 
 with scenarios
 
@@ -35,6 +36,13 @@ fn add_shot(name: Str = "balcony") -> Text {
   "/shots/{admin().post("/shots", json.object().text("name", name).finish()).int_at("id")}"
 }
 
+fn revise(client: TestClient, shot: Str, object: Str, ranges: List<Frames>) -> Reply {
+  client.post(
+    "{shot}/revisions",
+    json.object().put("object", object).put("ranges", ranges).finish(),
+  )
+}
+
 // ## Accounts and shots
 
 test "only staff hand out tokens, and a new token ends the last one" {
@@ -55,5 +63,42 @@ test "an animator adds a shot once, and the pipeline can only look" {
     expect pipeline.post("/shots", `{"name":"stairs"}`).status() == 403
     expect pipeline.get("/shots").int_at("items.size") == 1
     expect pipeline.get("/shots").text_at("items.0.name") == "balcony"
+  })
+}
+
+// ## Revisions
+
+test "the pipeline reads on from the last revision that it saw" {
+  with_server(() => {
+    (ann, pipeline, shot) = (add_account("ann"), add_account("pat", :pipeline), add_shot())
+    _ = revise(ann, add_shot("stairs"), "hat", [Frames(1, 9)])
+    for object in ["cup", "hand", "railing"] { _ = revise(ann, shot, object, [Frames(1, 9)]) }
+
+    feed = pipeline.get("{shot}/revisions?after=1&limit=1")
+    expect feed.int_at("items.size") == 1 and feed.int_at("last_revision") == 3
+    expect feed.int_at("items.0.number") == 2 and feed.text_at("items.0.object") == "hand"
+    expect feed.json_at("items.0.ranges") == `[{"first":1,"last":9}]`
+    expect feed.int_at("items.0.author_id") == 2
+    expect pipeline.get("{shot}/revisions?after=3").int_at("items.size") == 0
+  })
+}
+
+test "a revision needs an animator, a shot and some real frames" {
+  with_server(() => {
+    (ann, shot) = (add_account("ann"), add_shot())
+    expect revise(add_account("pat", :pipeline), shot, "cup", [Frames(1, 9)]).status() == 403
+    expect revise(ann, "/shots/99", "cup", [Frames(1, 9)]).status() == 404
+    expect ann.get("/shots/99/revisions").status() == 404
+    for ranges in [
+      "",
+      `{"first":2,"last":1}`,
+      `{"first":1,"last":1000000001}`,
+      `{"first":1.5,"last":2}`,
+    ] {
+      expect ann.post("{shot}/revisions", `{"object":"cup","ranges":[` + ranges + `]}`).status()
+        == 400
+    }
+
+    expect ann.get("{shot}/revisions").int_at("last_revision") == 0
   })
 }

@@ -15,7 +15,9 @@ pub fn add_routes(edit router: http.Router<Text>) {
   router.change("POST /shots", add_shot)
 }
 
-pub data Shot is Json, Row { id: Id<Shots>, name: Name }
+pub data Shot is Json, Row { id: Id<Shots>, name: Name, last_revision: Int }
+
+pub fn find(edit tx: Tx, id: Int) -> Shot { error.found(tx.find<Shot>(access.shots(), id)) }
 
 fn list_shots(_: SignedIn<Text>, paging: owned.Wanted<100>) -> Page<Shot> {
   db.page<Shot>(access.shots(), "id", paging.page())

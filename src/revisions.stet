@@ -1,0 +1,88 @@
+// Each change to a shot is a numbered revision, which the pipeline follows.
+import error
+import json { AsText, Json }
+import sql { Row }
+import server/db { Tx }
+import server/http { Created, SignedIn }
+import server/verbs { Verbs }
+import ./access { Animator }
+import ./frames { Frames }
+import ./names { Name }
+import ./shots
+
+pub fn add_routes(edit router: http.Router<Text>) {
+  router.query("GET /shots/:shot_id/revisions", list_revisions)
+  router.change_then("POST /shots/:shot_id/revisions", revise, show_revised)
+}
+
+pub type Cause = moved | attached | retimed | withdrawn
+pub Cause is Json
+pub Cause is Row
+
+// The frames on which an object no longer moves as it did.
+pub data Change { cause: Cause, object: Name, ranges: List<Frames> }
+
+data Revision is Json, Row {
+  number: Int,
+  cause: Cause,
+  object: Name,
+  ranges: AsText<List<Frames>>,
+  author_id: Int,
+  made_at: Moment,
+}
+
+// Returns the revision's number. The shot's row stays locked until the commit, so revisions appear
+// in order and with no gaps, and a reader who asks for those after a number can't miss one.
+pub fn record(edit tx: Tx, animator: Animator, shot_id: Int, change: Change) -> Int {
+  number = error.found(tx.execute_one<Int>("""
+    update {access.shots_to_change(animator)} set last_revision = last_revision + 1
+    where id = {shot_id} returning last_revision
+    """))
+
+  tx.execute("""
+    insert into {access.revisions_to_add(animator)} (shot_id, number, cause, object, ranges, author_id)
+    values ({shot_id}, {number}, {change.cause}, {change.object}, {AsText(change.ranges)},
+      {access.account_id(animator)})
+    """)
+
+  number
+}
+
+type PageSize = Int where 1 <= it <= 100
+data Unseen is http.Query { after: Int = 0, limit: PageSize = 100 }
+data Feed is Json { items: List<Revision>, last_revision: Int }
+
+fn list_revisions(_: SignedIn<Text>, edit tx: Tx, shot_id: Int, unseen: Unseen) -> Feed {
+  shot = shots.find(edit tx, shot_id)
+  items = tx.all<Revision>("""
+    select * from {access.revisions(shot_id)}
+    where number > {unseen.after} order by number limit {unseen.limit}
+    """)
+
+  Feed { items, last_revision: shot.last_revision }
+}
+
+type Ranges = List<Frames> where 1 <= it.size <= 100
+data Movement is Json { object: Name, ranges: Ranges }
+data RevisionKey is Json { shot_id: Int, number: Int }
+
+fn revise(
+  animator: Animator,
+  edit tx: Tx,
+  shot_id: Int,
+  movement: Movement,
+) -> http.Noted<db.NoNote, RevisionKey> {
+  change = Change { cause: :moved, object: movement.object, ranges: movement.ranges }
+  number = record(edit tx, animator, shot_id, change)
+  http.Noted { note: (), reply: RevisionKey { shot_id, number } }
+}
+
+fn show_revised(_: Animator, edit tx: Tx, key: RevisionKey) -> Created<Revision>? {
+  Created(find(edit tx, key))
+}
+
+fn find(edit tx: Tx, key: RevisionKey) -> Revision {
+  error.found(
+    tx.one<Revision>("select * from {access.revisions(key.shot_id)} where number = {key.number}")
+  )
+}
