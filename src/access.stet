@@ -80,3 +80,14 @@ pub fn revisions(shot_id: Int) -> sql.Rows<Revisions> {
 }
 
 pub fn revisions_to_add(_: Animator) -> sql.Writable<Revisions, sql.Everyone> { Revisions.rows() }
+
+pub type Attachments {}
+Attachments is tables.Shared { name = "attachment" }
+
+pub fn attachments(shot_id: Int) -> sql.Rows<Attachments> {
+  Attachments.rows().where("shot_id = {shot_id}").read_only()
+}
+
+pub fn attachments_to_change(_: Animator, shot_id: Int) -> sql.Writable<Attachments, sql.Everyone> {
+  Attachments.rows().restrict_to("shot_id = {shot_id}")
+}

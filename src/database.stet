@@ -42,5 +42,30 @@ pub Migrations is db.Schema {
           primary key (shot_id, number))
         """,
     ),
+    // A row is one version of an attachment, which holds from the revision `since` to just before
+    // `until`. Old versions are kept, so that any revision's plan can be worked out again.
+    db.step(
+      "create_attachment",
+      """
+        create extension if not exists btree_gist;
+        create table attachment (
+          shot_id bigint not null,
+          id bigint not null,
+          since bigint not null,
+          until bigint check (until > since),
+          child text not null,
+          parent text not null check (parent <> child),
+          first_frame integer not null,
+          last_frame integer not null check (last_frame >= first_frame),
+          author_id bigint not null references account,
+          primary key (shot_id, since),
+          foreign key (shot_id, since) references revision,
+          foreign key (shot_id, until) references revision,
+          constraint one_parent_at_a_time exclude using gist (
+            shot_id with =, child with =, int4range(first_frame, last_frame, '[]') with &&
+          ) where (until is null));
+        create unique index current_attachment on attachment (shot_id, id) where until is null
+        """,
+    ),
   ]
 }

@@ -10,13 +10,16 @@ import server/db { Db, Tx }
 import server/http
 import ./access { Role }
 import ./accounts
+import ./attachments
 import ./database
+import ./refusals
 import ./revisions
 import ./shots
 
 fn add_routes(edit router: http.Router<Text>) {
   accounts.add_routes(edit router)
   shots.add_routes(edit router)
+  attachments.add_routes(edit router)
   revisions.add_routes(edit router)
   router.health("/healthz", () => true)
 }
@@ -50,7 +53,7 @@ fn main() {
         port,
         http_config,
         request => access.sign_in(request, admin_token),
-        http.json_errors,
+        refusals.render_error,
         add_routes,
       )
     }

@@ -43,6 +43,13 @@ fn revise(client: TestClient, shot: Str, object: Str, ranges: List<Frames>) -> R
   )
 }
 
+fn publish(client: TestClient, shot: Str, child: Str, parent: Str, frames: Frames) -> Reply {
+  body = json.object().put("child", child).put("parent", parent).put("frames", frames).finish()
+  client.post("{shot}/attachments", body)
+}
+
+fn last_revision(shot: Str) -> Int { admin().get("{shot}/revisions").int_at("last_revision") }
+
 // ## Accounts and shots
 
 test "only staff hand out tokens, and a new token ends the last one" {
@@ -100,5 +107,65 @@ test "a revision needs an animator, a shot and some real frames" {
     }
 
     expect ann.get("{shot}/revisions").int_at("last_revision") == 0
+  })
+}
+
+// ## Publishing attachments
+
+test "a circle is refused with its frames and authors, and leaves no trace" {
+  with_server(() => {
+    (ann, bo, shot) = (add_account("ann"), add_account("bo"), add_shot())
+    expect publish(ann, shot, "cup", "hand", Frames(10, 50)).status() == 201
+    expect publish(bo, shot, "hand", "railing", Frames(48, 80)).status() == 201
+    expect publish(bo, shot, "hat", "head", Frames(1, 100)).status() == 201
+
+    refused = publish(bo, shot, "railing", "cup", Frames(1, 100))
+    expect refused.status() == 409 and refused.text_at("code") == "circle"
+    expect refused.json_at("conflicts")
+      == `[{"frames":{"first":48,"last":50},"attachment_ids":[1,2]}]`
+    expect refused.int_at("attachments.size") == 2
+      and refused.int_at("attachments.0.author_id") == 2
+    expect last_revision(shot) == 3 and ann.get("{shot}/attachments").int_at("items.size") == 3
+
+    expect publish(bo, shot, "railing", "cup", Frames(51, 100)).int_at("id") == 4
+    expect publish(bo, add_shot("stairs"), "railing", "cup", Frames(1, 100)).status() == 201
+  })
+}
+
+test "publishing needs an animator, a shot, proper names and a free child" {
+  with_server(() => {
+    (ann, pipeline, shot) = (add_account("ann"), add_account("pat", :pipeline), add_shot())
+    expect publish(pipeline, shot, "cup", "hand", Frames(1, 9)).status() == 403
+    expect publish(ann, "/shots/99", "cup", "hand", Frames(1, 9)).status() == 404
+    expect publish(ann, shot, "cup", "hand ", Frames(1, 9)).status() == 400
+    expect publish(ann, shot, "cup", "hand", Frames(1, 9)).status() == 201
+    expect publish(ann, shot, "cup", "tray", Frames(9, 20)).text_at("code") == "already_attached"
+  })
+}
+
+test "when three animators close a circle at once, just one is refused" {
+  with_server(() => {
+    (animators, shot) = (["ann", "bo", "cy"].map(name => add_account(name)), add_shot())
+    objects = ["cup", "hand", "railing", "cup"]
+    replies =
+      tasks.map_index(3, i => publish(animators[i], shot, objects[i], objects[i + 1], Frames(1, 9)))
+    expect replies.map(reply => reply.status()).sorted() == [201, 201, 409]
+    expect last_revision(shot) == 2 and admin().get("{shot}/attachments").int_at("items.size") == 2
+  })
+}
+
+test "a retry doesn't publish or revise twice, even if a reply is lost" {
+  with_server(() => {
+    (ann, shot) = (add_account("ann"), add_shot())
+    (first, second) =
+      (ann.with_header("idempotency-key", "a"), ann.with_header("idempotency-key", "b"))
+    simulate(only: [:lost_reply], () => {
+      _ = publish(first, shot, "cup", "hand", Frames(1, 9))
+      _ = revise(second, shot, "hand", [Frames(1, 9)])
+    })
+
+    expect publish(first, shot, "cup", "hand", Frames(1, 9)).status() == 201
+    expect revise(second, shot, "hand", [Frames(1, 9)]).status() == 201
+    expect last_revision(shot) == 2
   })
 }

@@ -1,6 +1,7 @@
 // A rig is all of a shot's attachments, as they stood at one revision.
 import json { Json }
 import sql { Row }
+import server/row_ids
 import ./frames { Frame, Frames }
 import ./names { Name }
 
@@ -11,6 +12,12 @@ pub data Attachment is Json, Row {
   parent: Name,
   frames: Frames,
   author_id: Int,
+}
+
+// No attachment's row is ever deleted, so a repeated request may always be shown its names.
+pub Attachment is row_ids.Searchable {
+  skip child
+  skip parent
 }
 
 pub type Rig {

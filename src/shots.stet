@@ -9,6 +9,7 @@ import server/row_ids { Id }
 import server/verbs { Verbs }
 import ./access { Animator, Shots }
 import ./names { Name }
+import ./rigs { Attachment, Rig }
 
 pub fn add_routes(edit router: http.Router<Text>) {
   router.read("GET /shots", list_shots)
@@ -18,6 +19,10 @@ pub fn add_routes(edit router: http.Router<Text>) {
 pub data Shot is Json, Row { id: Id<Shots>, name: Name, last_revision: Int }
 
 pub fn find(edit tx: Tx, id: Int) -> Shot { error.found(tx.find<Shot>(access.shots(), id)) }
+
+pub fn current_rig(edit tx: Tx, id: Int) -> Rig {
+  Rig(tx.all<Attachment>("select * from {access.attachments(id)} where until is null order by id"))
+}
 
 fn list_shots(_: SignedIn<Text>, paging: owned.Wanted<100>) -> Page<Shot> {
   db.page<Shot>(access.shots(), "id", paging.page())
