@@ -12,6 +12,7 @@ import ./access { Role }
 import ./accounts
 import ./attachments
 import ./database
+import ./lookups
 import ./refusals
 import ./revisions
 import ./shots
@@ -20,6 +21,7 @@ fn add_routes(edit router: http.Router<Text>) {
   accounts.add_routes(edit router)
   shots.add_routes(edit router)
   attachments.add_routes(edit router)
+  lookups.add_routes(edit router)
   revisions.add_routes(edit router)
   router.health("/healthz", () => true)
 }

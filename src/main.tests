@@ -7,6 +7,7 @@ import server/scenarios {
   Reply, TestClient, anonymous, as_user, becomes_true, day, kill, start, wait,
 }
 import server/test_db
+import ./drivers { Driven, Stretch }
 import ./frames { Frame, Frames }
 
 with scenarios
@@ -167,5 +168,32 @@ test "a retry doesn't publish or revise twice, even if a reply is lost" {
     expect publish(first, shot, "cup", "hand", Frames(1, 9)).status() == 201
     expect revise(second, shot, "hand", [Frames(1, 9)]).status() == 201
     expect last_revision(shot) == 2
+  })
+}
+
+// ## Drivers
+
+test "drivers are found by object and by frame" {
+  with_server(() => {
+    (ann, shot) = (add_account("ann"), add_shot())
+    _ = publish(ann, shot, "/set/cup", "hand", Frames(-10, 50))
+    _ = publish(ann, shot, "hand", "railing", Frames(50, 80))
+
+    expect ann.get("{shot}/drivers?object=/set/cup&first=1&last=51").json_at("stretches")
+      == json.encode([
+        Stretch { frames: Frames(1, 49), driver: "hand", through: [1] },
+        Stretch { frames: Frames(50, 50), driver: "railing", through: [1, 2] },
+        Stretch { frames: Frames(51, 51), driver: "/set/cup", through: [] },
+      ])
+
+    expect ann.get("{shot}/frames/-10").json_at("objects") == json.encode([
+      Driven { object: "/set/cup", driver: "hand" },
+      Driven { object: "hand", driver: "hand" },
+      Driven { object: "railing", driver: "railing" },
+    ])
+
+    expect ann.get("{shot}/drivers?object=hand&first=2&last=1").status() == 400
+    expect ann.get("/shots/99/drivers?object=hand&first=1&last=2").status() == 404
+    expect ann.get("/shots/99/frames/1").status() == 404
   })
 }

@@ -1,0 +1,37 @@
+// The routes that say what drives what: one object over many frames, or every object on one frame.
+import error
+import json { Json }
+import server/db { Tx }
+import server/http { SignedIn }
+import server/verbs { Verbs }
+import ./drivers { Driven, Stretch }
+import ./frames { Frame, Frames }
+import ./names { Name }
+import ./shots
+
+pub fn add_routes(edit router: http.Router<Text>) {
+  router.query("GET /shots/:shot_id/drivers", show_timeline)
+  router.query("GET /shots/:shot_id/frames/:frame", show_frame)
+}
+
+// The object is in the query and not the path, since a name may have slashes and dots.
+data Wanted is http.Query { object: Name, first: Frame, last: Frame }
+data Timeline is Json { revision: Int, stretches: List<Stretch> }
+
+fn show_timeline(_: SignedIn<Text>, edit tx: Tx, shot_id: Int, wanted: Wanted) -> Timeline {
+  if wanted.last < wanted.first {
+    fail error.bad_request("The frames can't end before they begin.")
+  }
+
+  revision = shots.find(edit tx, shot_id).last_revision
+  rig = shots.current_rig(edit tx, shot_id)
+  stretches = drivers.timeline(rig, wanted.object, Frames(wanted.first, wanted.last))
+  Timeline { revision, stretches }
+}
+
+data FrameView is Json { revision: Int, objects: List<Driven> }
+
+fn show_frame(_: SignedIn<Text>, edit tx: Tx, shot_id: Int, frame: Frame) -> FrameView {
+  revision = shots.find(edit tx, shot_id).last_revision
+  FrameView { revision, objects: drivers.on_frame(shots.current_rig(edit tx, shot_id), frame) }
+}
