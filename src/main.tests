@@ -9,6 +9,7 @@ import server/scenarios {
 import server/test_db
 import ./drivers { Driven, Stretch }
 import ./frames { Frame, Frames }
+import ./plans { Stage }
 
 with scenarios
 
@@ -195,5 +196,31 @@ test "drivers are found by object and by frame" {
     expect ann.get("{shot}/drivers?object=hand&first=2&last=1").status() == 400
     expect ann.get("/shots/99/drivers?object=hand&first=1&last=2").status() == 404
     expect ann.get("/shots/99/frames/1").status() == 404
+  })
+}
+
+// ## Plans
+
+// A line for each stage, such as "cup 1-5, hat 3-9".
+fn stages_in(reply: Reply) -> List<Text> {
+  json.decode<List<Stage>>(reply.json_at("stages")).map(stage => {
+    stage.map(step => "{step.object} {step.frames.first}-{step.frames.last}").join(", ")
+  })
+}
+
+test "a revision's plan stays the same after later changes and a restart" {
+  with_server(() => {
+    (ann, pipeline, shot) = (add_account("ann"), add_account("pat", :pipeline), add_shot())
+    _ = publish(ann, shot, "cup", "hand", Frames(10, 50))
+    _ = publish(ann, shot, "hand", "railing", Frames(40, 80))
+    revised = revise(ann, shot, "railing", [Frames(1, 60)])
+    expect stages_in(revised) == ["railing 1-60", "hand 40-60", "cup 40-50"]
+
+    expect publish(ann, shot, "spoon", "cup", Frames(1, 99)).status() == 201
+    kill()
+    start([])
+    expect pipeline.get("{shot}/revisions/3").body == revised.body
+    expect stages_in(pipeline.get("{shot}/revisions/2")) == ["hand 40-80", "cup 40-50"]
+    expect pipeline.get("{shot}/revisions/5").status() == 404
   })
 }

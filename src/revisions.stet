@@ -8,10 +8,12 @@ import server/verbs { Verbs }
 import ./access { Animator }
 import ./frames { Frames }
 import ./names { Name }
+import ./plans { Stage }
 import ./shots
 
 pub fn add_routes(edit router: http.Router<Text>) {
   router.query("GET /shots/:shot_id/revisions", list_revisions)
+  router.query("GET /shots/:shot_id/revisions/:number", show_plan)
   router.change_then("POST /shots/:shot_id/revisions", revise, show_revised)
 }
 
@@ -77,12 +79,19 @@ fn revise(
   http.Noted { note: (), reply: RevisionKey { shot_id, number } }
 }
 
-fn show_revised(_: Animator, edit tx: Tx, key: RevisionKey) -> Created<Revision>? {
-  Created(find(edit tx, key))
+// This runs after the commit, so a long plan doesn't hold up the shot's other animators.
+fn show_revised(animator: Animator, edit tx: Tx, key: RevisionKey) -> Created<Plan>? {
+  Created(show_plan(animator.caller, edit tx, key.shot_id, key.number))
 }
 
-fn find(edit tx: Tx, key: RevisionKey) -> Revision {
-  error.found(
-    tx.one<Revision>("select * from {access.revisions(key.shot_id)} where number = {key.number}")
+data Plan is Json { revision: Revision, stages: List<Stage> }
+
+fn show_plan(_: SignedIn<Text>, edit tx: Tx, shot_id: Int, number: Int) -> Plan {
+  revision = error.found(
+    tx.one<Revision>("select * from {access.revisions(shot_id)} where number = {number}")
   )
+
+  rig = shots.rig_at(edit tx, shot_id, number)
+  stages = plans.stages(rig, revision.object, revision.ranges.value)
+  Plan { revision, stages }
 }

@@ -24,6 +24,14 @@ pub fn current_rig(edit tx: Tx, id: Int) -> Rig {
   Rig(tx.all<Attachment>("select * from {access.attachments(id)} where until is null order by id"))
 }
 
+// The rig as that revision left it, whatever has happened since.
+pub fn rig_at(edit tx: Tx, id: Int, revision: Int) -> Rig {
+  Rig(tx.all<Attachment>("""
+    select * from {access.attachments(id)}
+    where since <= {revision} and (until is null or until > {revision}) order by id
+    """))
+}
+
 fn list_shots(_: SignedIn<Text>, paging: owned.Wanted<100>) -> Page<Shot> {
   db.page<Shot>(access.shots(), "id", paging.page())
 }
