@@ -27,6 +27,10 @@ pub fn account_id(animator: Animator) -> Int {
   animator.caller.id.to_int() else panic("sign_in names each caller by their account's id")
 }
 
+pub fn may_change_work_of(animator: Animator, author_id: Int) -> Bool {
+  account_id(animator) == author_id or animator.caller.role == Int(Role.staff)
+}
+
 // The first migration adds this account, which is staff.
 const admin_id: Str = "1"
 

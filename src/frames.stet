@@ -40,3 +40,18 @@ pub fn Frames.joined(self, other: Frames) -> Frames? {
 
 expect Frames(1, 10).joined(Frames(11, 20)) == Frames(1, 20)
 expect Frames(1, 10).joined(Frames(12, 20)) is none
+
+// The frames that are in just one of the two, in order.
+pub fn Frames.differences(self, other: Frames) -> List<Frames> {
+  both = @overlap(other)
+    else return if @first < other.first { [self, other] } else { [other, self] }
+  (first, last) = (min(@first, other.first), max(@last, other.last))
+  var ends = List<Frames>()
+  if first < both.first { ends.push(Frames(first, both.first - 1)) }
+  if both.last < last { ends.push(Frames(both.last + 1, last)) }
+  ends
+}
+
+expect Frames(1, 10).differences(Frames(3, 12)) == [Frames(1, 2), Frames(11, 12)]
+expect Frames(20, 30).differences(Frames(1, 10)) == [Frames(1, 10), Frames(20, 30)]
+expect Frames(1, 10).differences(Frames(1, 10)) == []

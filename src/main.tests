@@ -50,6 +50,10 @@ fn publish(client: TestClient, shot: Str, child: Str, parent: Str, frames: Frame
   client.post("{shot}/attachments", body)
 }
 
+fn retime(client: TestClient, shot: Str, id: Int, frames: Frames) -> Reply {
+  client.put("{shot}/attachments/{id}/frames", json.encode(frames))
+}
+
 fn last_revision(shot: Str) -> Int { admin().get("{shot}/revisions").int_at("last_revision") }
 
 // ## Accounts and shots
@@ -222,5 +226,54 @@ test "a revision's plan stays the same after later changes and a restart" {
     expect pipeline.get("{shot}/revisions/3").body == revised.body
     expect stages_in(pipeline.get("{shot}/revisions/2")) == ["hand 40-80", "cup 40-50"]
     expect pipeline.get("{shot}/revisions/5").status() == 404
+  })
+}
+
+// ## Changing attachments
+
+test "retiming revises only the frames that change, and withdrawing revises the rest" {
+  with_server(() => {
+    (ann, shot) = (add_account("ann"), add_shot())
+    _ = publish(ann, shot, "spoon", "cup", Frames(30, 99))
+    id = publish(ann, shot, "cup", "hand", Frames(10, 50)).int_at("id")
+
+    expect retime(ann, shot, id, Frames(15, 52)).int_at("id") == id
+    expect stages_in(ann.get("{shot}/revisions/3")) == ["cup 10-14, cup 51-52", "spoon 51-52"]
+    expect retime(ann, shot, id, Frames(15, 52)).status() == 200 and last_revision(shot) == 3
+
+    expect ann.delete("{shot}/attachments/{id}").status() == 204
+    expect stages_in(ann.get("{shot}/revisions/4")) == ["cup 15-52", "spoon 30-52"]
+    expect ann.delete("{shot}/attachments/{id}").status() == 404
+  })
+}
+
+test "an attachment can't be stretched into a circle, and stays as it was" {
+  with_server(() => {
+    (ann, shot) = (add_account("ann"), add_shot())
+    _ = publish(ann, shot, "cup", "hand", Frames(1, 10))
+    _ = publish(ann, shot, "hand", "cup", Frames(11, 20))
+    before = ann.get("{shot}/attachments").body
+
+    refused = retime(ann, shot, 1, Frames(1, 12))
+    expect refused.json_at("conflicts")
+      == `[{"frames":{"first":11,"last":12},"attachment_ids":[2]}]`
+    expect ann.get("{shot}/attachments").body == before
+  })
+}
+
+test "only its author or the staff change an attachment, and only in its own shot" {
+  with_server(() => {
+    (ann, shot, other_shot) = (add_account("ann"), add_shot(), add_shot("stairs"))
+    for path in [shot, other_shot] { _ = publish(ann, path, "cup", "hand", Frames(1, 10)) }
+    untouched = ann.get("{other_shot}/attachments").body
+
+    for stranger in [add_account("bo"), add_account("pat", :pipeline)] {
+      expect retime(stranger, shot, 1, Frames(1, 5)).status() == 403
+      expect stranger.delete("{shot}/attachments/1").status() == 403
+    }
+
+    expect retime(admin(), shot, 1, Frames(1, 5)).status() == 200
+    expect ann.delete("{shot}/attachments/1").status() == 204
+    expect ann.get("{other_shot}/attachments").body == untouched
   })
 }
