@@ -9,7 +9,9 @@ import server/scenarios {
 import server/test_db
 import ./drivers { Driven, Stretch }
 import ./frames { Frame, Frames }
+import ./model { Prop, SmallFrame, Wish }
 import ./plans { Stage }
+import ./rigs { Attachment }
 
 with scenarios
 
@@ -275,5 +277,72 @@ test "only its author or the staff change an attachment, and only in its own sho
     expect retime(admin(), shot, 1, Frames(1, 5)).status() == 200
     expect ann.delete("{shot}/attachments/1").status() == 204
     expect ann.get("{other_shot}/attachments").body == untouched
+  })
+}
+
+// ## The whole server against the model
+
+type Action =
+  | publish(Wish)
+  | retime_oldest((SmallFrame, SmallFrame))
+  | withdraw_oldest
+  | revise(Prop, (SmallFrame, SmallFrame))
+
+type Actions = List<Action> where it.size <= 12
+type Wishes = List<Wish> where it.size <= 8
+
+// The attachments that stand now, and the plan of each revision so far.
+data ModelShot { links: List<Attachment> = [], plans: List<List<Stage>> = [] }
+
+fn ModelShot.revise(edit self, object: Str, ranges: [Frames]) {
+  @plans.push(model.plan(@links, object, ranges))
+}
+
+// Takes the action on both the server and the model.
+fn ModelShot.act(edit self, client: TestClient, shot: Str, action: Action) {
+  match action {
+    :publish(wish) => {
+      new = wish.attachment(@plans.size + 1)
+      is_accepted = model.accepts(@links, new)
+      reply = publish(client, shot, new.child, new.parent, new.frames)
+      expect reply.status() == if is_accepted { 201 } else { 409 }
+      if not is_accepted { return }
+      @links.push(new)
+      @revise(new.child, [new.frames])
+    }
+    :retime_oldest(ends) => {
+      before = copy @links.first() else return
+      new = Attachment { ..before, frames: model.between(ends) }
+      is_accepted = model.accepts(@links[1..], new)
+      expect retime(client, shot, new.id, new.frames).status()
+        == if is_accepted { 200 } else { 409 }
+      if not is_accepted or new == before { return }
+      @links[0] = new
+      @revise(new.child, model.switched(before, new))
+    }
+    :withdraw_oldest => if not @links.is_empty() {
+      link = @links.remove(0)
+      expect client.delete("{shot}/attachments/{link.id}").status() == 204
+      @revise(link.child, [link.frames])
+    }
+    :revise(prop, ends) => {
+      expect revise(client, shot, prop.name, [model.between(ends)]).status() == 201
+      @revise(prop.name, [model.between(ends)])
+    }
+  }
+}
+
+test "every plan in a shot's history agrees with the model" (wishes: Wishes, actions: Actions) {
+  with_server(() => {
+    shot = add_shot()
+    var expected = ModelShot {}
+    for wish in wishes { expected.act(admin(), shot, :publish(wish)) }
+    for action in actions { expected.act(admin(), shot, action) }
+
+    expect admin().get("{shot}/attachments").json_at("items") == json.encode(expected.links)
+    expect last_revision(shot) == expected.plans.size
+    for index, plan in expected.plans {
+      expect admin().get("{shot}/revisions/{index + 1}").json_at("stages") == json.encode(plan)
+    }
   })
 }

@@ -101,3 +101,14 @@ pub fn plan(links: [Attachment], revised: Str, ranges: [Frames]) -> List<List<St
 
   stages.filter(stage => not stage.is_empty())
 }
+
+// Each frame on which just one of an attachment's two versions is active.
+pub fn switched(before: Attachment, after: Attachment) -> List<Frames> {
+  var found = List<Frames>()
+  for frame in whole_shot.first..=whole_shot.last {
+    versions = [before, after].count(link => link.frames.first <= frame <= link.frames.last)
+    if versions == 1 { found.push(Frames { first: frame, last: frame }) }
+  }
+
+  found
+}
