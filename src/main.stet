@@ -17,12 +17,18 @@ import ./refusals
 import ./revisions
 import ./shots
 
+// The longest plan that a shot can have takes about 2 s and 300 MB, which is past the usual limits.
+const rig_limits = http.Options { cpu: 10s, memory: 512 << 20 }
+
 fn add_routes(edit router: http.Router<Text>) {
   accounts.add_routes(edit router)
   shots.add_routes(edit router)
-  attachments.add_routes(edit router)
-  lookups.add_routes(edit router)
-  revisions.add_routes(edit router)
+  router.with(rig_limits, group => {
+    attachments.add_routes(edit group)
+    lookups.add_routes(edit group)
+    revisions.add_routes(edit group)
+  })
+
   router.health("/healthz", () => true)
 }
 

@@ -1,0 +1,127 @@
+#!/usr/bin/env python3
+"""Races two real copies of the server on one database, and then asks for the largest replies."""
+import json
+import os
+import subprocess
+import time
+import urllib.error
+import urllib.parse
+import urllib.request
+from concurrent.futures import ThreadPoolExecutor
+
+TOKEN = "the-admin-token-for-this-script"
+PORTS = [int(os.environ["PORT"]), int(os.environ["PORT"]) + 1]
+
+
+def call(method, path, body=None, copy=0):
+    request = urllib.request.Request(
+        f"http://127.0.0.1:{PORTS[copy]}{path}",
+        method=method,
+        data=None if body is None else json.dumps(body).encode(),
+        headers={"authorization": f"Bearer {TOKEN}", "content-type": "application/json"},
+    )
+    try:
+        with urllib.request.urlopen(request, timeout=60) as reply:
+            return reply.status, json.load(reply)
+    except urllib.error.HTTPError as refusal:
+        return refusal.code, json.load(refusal)
+
+
+def expect(status, method, path, body=None):
+    began = time.monotonic()
+    got, reply = call(method, path, body)
+    assert got == status, (method, path, got, str(reply)[:300])
+    if (took := time.monotonic() - began) > 0.05:
+        print(f"{took:.2f} s: {method} {path[:40]}")
+    return reply
+
+
+def wait_until_up(copy):
+    for _ in range(300):
+        try:
+            if call("GET", "/shots", copy=copy)[0] == 200:
+                return
+        except OSError:
+            pass
+        time.sleep(0.1)
+    raise SystemExit("the server didn't start")
+
+
+def add_shot(name):
+    return f"/shots/{expect(201, 'POST', '/shots', {'name': name})['id']}"
+
+
+def frames(first, last):
+    return {"first": first, "last": last}
+
+
+def link(child, parent, first, last):
+    return {"child": child, "parent": parent, "frames": frames(first, last)}
+
+
+def race_round_a_ring(name, size=24):
+    """Every link of a ring is published at once, so just the last to arrive has to be refused."""
+    shot = add_shot(name)
+
+    def publish(i):
+        body = link(f"bead {i}", f"bead {(i + 1) % size}", i, 100 + i)
+        return call("POST", f"{shot}/attachments", body, copy=i % 2)
+
+    with ThreadPoolExecutor(size) as pool:
+        replies = sorted(pool.map(publish, range(size)), key=lambda reply: reply[0])
+
+    assert [status for status, _ in replies] == [201] * (size - 1) + [409], replies
+    assert [each["frames"] for each in replies[-1][1]["conflicts"]] == [frames(size - 1, 100)]
+    feed = expect(200, "GET", f"{shot}/revisions")
+    assert [each["number"] for each in feed["items"]] == list(range(1, size))
+
+
+def fill_a_shot(half=500):
+    """A long chain hangs from a hook that's picked up many times, which makes the longest plan."""
+    shot = add_shot("full")
+    end = 2 * half
+
+    # These names are as long as allowed, and twice that in JSON.
+    crane = "crane".ljust(200, '"')
+    chain = [str(i).ljust(200, '"') for i in range(half + 1)]
+    for i in range(half):
+        expect(201, "POST", f"{shot}/attachments", link(chain[i + 1], chain[i], 1, end))
+    for i in range(1, half + 1):
+        expect(201, "POST", f"{shot}/attachments", link(chain[0], crane, 2 * i, 2 * i))
+
+    assert expect(409, "POST", f"{shot}/attachments", link("a", "b", 1, 2))["code"] == "shot_full"
+    expect(200, "PUT", f"{shot}/attachments/{half}/frames", frames(0, end))
+
+    lifts = [frames(2 * i, 2 * i) for i in range(1, half + 1)]
+    refused = expect(409, "POST", f"{shot}/attachments", link(crane, chain[-1], 1, end))
+    assert [each["frames"] for each in refused["conflicts"]] == lifts
+    assert len(refused["attachments"]) == end
+
+    query = urllib.parse.urlencode({"object": chain[-1], **frames(1, end)})
+    stretches = expect(200, "GET", f"{shot}/drivers?{query}")["stretches"]
+    assert [each["driver"] for each in stretches] == [chain[0], crane] * half
+    objects = expect(200, "GET", f"{shot}/frames/{end}")["objects"]
+    assert [each["driver"] for each in objects] == [crane] * (half + 2)
+
+    whole = frames(-10**9, 10**9)
+    plan = expect(201, "POST", f"{shot}/revisions", {"object": crane, "ranges": [whole] * 100})
+    assert plan["stages"][0] == [{"object": crane, "frames": whole}]
+    assert plan["stages"][1:] == [[{"object": name, "frames": lift} for lift in lifts] for name in chain]
+    assert expect(200, "GET", f"{shot}/revisions/{plan['revision']['number']}") == plan
+
+
+servers = [
+    subprocess.Popen([os.environ["PROGRAM"]], env={**os.environ, "PORT": str(port), "ADMIN_TOKEN": TOKEN})
+    for port in PORTS
+]
+try:
+    for copy in range(len(servers)):
+        wait_until_up(copy)
+    for turn in range(5):
+        race_round_a_ring(f"ring {turn}")
+    fill_a_shot()
+finally:
+    for server in servers:
+        server.terminate()
+    for server in servers:
+        server.wait()
