@@ -1,6 +1,7 @@
 // Follows attachments upward, to find what ultimately drives an object.
 import json { Json }
 import ./frames { Frame, Frames }
+import ./meaning { follows, is_active, ultimately_drives }
 import ./names { Name }
 import ./rigs { Attachment, Rig }
 
@@ -8,11 +9,30 @@ import ./rigs { Attachment, Rig }
 // object's own up to the driver. An object that follows nothing is its own driver.
 pub data Stretch is Json { frames: Frames, driver: Name, through: List<Int> }
 
+pub spec fn names_driver(stretch: Stretch, links: [Attachment], object: Str) -> Bool {
+  every frame: Frame {
+    if stretch.frames.has(frame) { ultimately_drives(links, stretch.driver, object, frame) }
+  }
+}
+
 // Cuts the frames wherever the object's chain changes. The work doesn't depend on how many frames
 // there are.
 pub fn timeline(rig: Rig, object: Name, frames: Frames) -> List<Stretch> {
+  claim every frame: Frame {
+    frames.has(frame) == any stretch in result { stretch.frames.has(frame) }
+  }
+
+  claim every stretch in result { names_driver(stretch, rig.attachments, object) }
+
   var stretches = List<Stretch>(), rest = frames
   loop {
+    invariant frames.first <= rest.first and rest.last == frames.last
+    invariant every frame: Frame {
+      (frames.first <= frame < rest.first) == any stretch in stretches { stretch.frames.has(frame) }
+    }
+
+    invariant every stretch in stretches { names_driver(stretch, rig.attachments, object) }
+
     stretch = first_stretch(rig, object, rest)
     last = stretch.frames.last
     stretches.push(stretch)
@@ -23,8 +43,16 @@ pub fn timeline(rig: Rig, object: Name, frames: Frames) -> List<Stretch> {
 
 // Climbs the chain on the first of the frames, and keeps as many as that chain lasts for.
 fn first_stretch(rig: Rig, object: Name, frames: Frames) -> Stretch {
+  claim result.frames.first == frames.first and result.frames.last <= frames.last
+  claim names_driver(result, rig.attachments, object)
+
   var driver = copy object, through = List<Int>(), lasting = frames
   loop {
+    invariant lasting.first == frames.first and lasting.last <= frames.last
+    invariant every frame: Frame {
+      if lasting.has(frame) { meaning.moves_with(rig.attachments, object, driver, frame) }
+    }
+
     own = rig.with_child(driver)
     link = own.first_where(each => each.frames.has(frames.first))
       else return Stretch { frames: until_attached(own, lasting), driver, through }
@@ -32,12 +60,25 @@ fn first_stretch(rig: Rig, object: Name, frames: Frames) -> Stretch {
     if through.size == rig.attachments.size { panic("a saved rig has no circle") }
     through.push(link.id)
     lasting = Frames(frames.first, min(lasting.last, link.frames.last))
+    prove every frame: Frame {
+      if lasting.has(frame) {
+        meaning.moves_with(rig.attachments, object, link.parent, frame)
+      }
+    } by {
+      meaning.moves_with_parent(rig.attachments, object, link, frame)
+    }
+
     driver = link.parent
   }
 }
 
 // Ends the frames just before the next of these attachments begins.
 fn until_attached(links: [Attachment], frames: Frames) -> Frames {
+  claim result.first == frames.first and result.last <= frames.last
+  claim every link in links {
+    link.frames.first <= result.first or result.last < link.frames.first
+  }
+
   var last = frames.last
   for link in links {
     if frames.first < link.frames.first <= last { last = link.frames.first - 1 }
@@ -50,6 +91,10 @@ pub data Driven is Json { object: Name, driver: Name }
 
 // The driver of each object that the rig names, in order of name.
 pub fn on_frame(rig: Rig, frame: Frame) -> List<Driven> {
+  claim every each in result {
+    ultimately_drives(rig.attachments, each.driver, each.object, frame)
+  }
+
   rig.objects().map(object => {
     Driven { object, driver: first_stretch(rig, object, Frames(frame, frame)).driver }
   })

@@ -25,6 +25,16 @@ pub type Rig {
   by_child: Map<Name, List<Attachment>>,
   by_parent: Map<Name, List<Attachment>>,
 }
+  claim every link in @attachments { @by_child.get(link.child) is some(group) and group.has(link) }
+  claim every child, group in @by_child {
+    every link in group { link.child == child and @attachments.has(link) }
+  }
+  claim every link in @attachments {
+    @by_parent.get(link.parent) is some(group) and group.has(link)
+  }
+  claim every parent, group in @by_parent {
+    every link in group { link.parent == parent and @attachments.has(link) }
+  }
 
 pub fn Rig.new(take attachments: List<Attachment>) -> Rig {
   by_child = attachments.group_by(link => link.child)
@@ -33,10 +43,20 @@ pub fn Rig.new(take attachments: List<Attachment>) -> Rig {
 }
 
 pub fn Rig.with_child(self, child: Name) -> [Attachment] {
+  claim every link in result { link.child == child and @attachments.has(link) }
+  claim every link in @attachments {
+    if link.child == child { result.has(link) }
+  }
+
   if @by_child.get(child) is some(links) { links } else { [] }
 }
 
 pub fn Rig.with_parent(self, parent: Name) -> [Attachment] {
+  claim every link in result { link.parent == parent and @attachments.has(link) }
+  claim every link in @attachments {
+    if link.parent == parent { result.has(link) }
+  }
+
   if @by_parent.get(parent) is some(links) { links } else { [] }
 }
 

@@ -1,0 +1,53 @@
+// What the spec's words mean, one frame at a time. Only claims use these, and they call no code.
+part lemmas
+
+import ./rigs { Attachment }
+
+pub spec fn is_active(link: Attachment, frame: Int) -> Bool {
+  link.frames.first <= frame <= link.frames.last
+}
+
+// Whether `distance` attachments, all active on the frame, lead from the object up to the leader.
+pub spec fn follows(
+  links: [Attachment],
+  object: Str,
+  leader: Str,
+  frame: Int,
+  distance: Int,
+) -> Bool {
+  decreases distance
+
+  if distance <= 0 { return distance == 0 and object == leader }
+  any link in links {
+    link.child == object
+      and is_active(link, frame)
+      and follows(links, link.parent, leader, frame, distance - 1)
+  }
+}
+
+// A number of attachments, with no upper limit.
+pub spec data Distance { count: Int }
+
+// Whether the object is the leader, or follows it at any distance.
+pub spec fn moves_with(links: [Attachment], object: Str, leader: Str, frame: Int) -> Bool {
+  any distance: Distance { follows(links, object, leader, frame, distance.count) }
+}
+
+pub spec fn is_free(links: [Attachment], object: Str, frame: Int) -> Bool {
+  every link in links { not (link.child == object and is_active(link, frame)) }
+}
+
+pub spec fn ultimately_drives(links: [Attachment], driver: Str, object: Str, frame: Int) -> Bool {
+  moves_with(links, object, driver, frame) and is_free(links, driver, frame)
+}
+
+pub spec fn has_no_double_hold(links: [Attachment]) -> Bool {
+  every one in links {
+    every other in links {
+      one == other
+        or one.child != other.child
+        or one.frames.last < other.frames.first
+        or other.frames.last < one.frames.first
+    }
+  }
+}
