@@ -1,7 +1,8 @@
 // Decides whether an attachment may join a rig.
 import json { Json }
 import ./drivers
-import ./frames { Frames }
+import ./frames { Frame, Frames }
+import ./meaning { closes_circle, holds_twice, is_sound }
 import ./rigs { Attachment, Rig }
 
 pub type Reason = already_attached | circle
@@ -12,7 +13,27 @@ pub data Conflict is Json { frames: Frames, attachment_ids: List<Int> }
 // Its conflicts are in order of frame.
 pub data Refusal { reason: Reason, conflicts: List<Conflict> }
 
+spec fn reports(conflicts: [Conflict], frame: Int) -> Bool {
+  any conflict in conflicts { conflict.frames.first <= frame <= conflict.frames.last }
+}
+
 pub fn refusal(rig: Rig, new: Attachment) -> Refusal? {
+  // What's accepted never leaves a circle or a double hold anywhere in the rig.
+  claim if is_sound(rig.attachments) and result is none { is_sound(rig.attachments + [new]) } by {
+    meaning.adding_is_sound(rig.attachments, new)
+  }
+
+  // A refusal names some frames, and they're exactly those on which its reason is true.
+  claim if result is some(refused) { refused.conflicts.size > 0 }
+  claim every frame: Frame {
+    if is_sound(rig.attachments) and result is some(refused) {
+      reports(refused.conflicts, frame) == match refused.reason {
+        :already_attached => holds_twice(rig.attachments, new, frame)
+        :circle => closes_circle(rig.attachments, new, frame)
+      }
+    }
+  }
+
   taken = double_holds(rig, new)
   if not taken.is_empty() {
     return Refusal { reason: :already_attached, conflicts: taken }
@@ -23,8 +44,15 @@ pub fn refusal(rig: Rig, new: Attachment) -> Refusal? {
 }
 
 fn double_holds(rig: Rig, new: Attachment) -> List<Conflict> {
+  claim every frame: Frame {
+    reports(result, frame) == holds_twice(rig.attachments, new, frame)
+  }
+
+  own = rig.with_child(new.child)
   var found = List<Conflict>()
-  for link in rig.with_child(new.child) {
+  for at, link in own {
+    invariant every frame: Frame { reports(found, frame) == holds_twice(own[..at], new, frame) }
+
     frames = link.frames.overlap(new.frames) else continue
     found.push(Conflict { frames, attachment_ids: [link.id] })
   }
@@ -35,7 +63,25 @@ fn double_holds(rig: Rig, new: Attachment) -> List<Conflict> {
 // The child follows nothing else on these frames, so any chain that reaches it ends there. A circle
 // would close just where it's the ultimate driver of its new parent.
 fn circles(rig: Rig, new: Attachment) -> List<Conflict> {
-  drivers.timeline(rig, new.parent, new.frames)
+  claim every frame: Frame {
+    if is_sound(rig.attachments) and not holds_twice(rig.attachments, new, frame) {
+      reports(result, frame) == closes_circle(rig.attachments, new, frame)
+    }
+  }
+
+  stretches = drivers.timeline(rig, new.parent, new.frames)
+  prove every stretch in stretches, frame: Frame {
+    if is_sound(rig.attachments)
+        and not holds_twice(rig.attachments, new, frame)
+        and stretch.frames.has(frame)
+        and closes_circle(rig.attachments, new, frame) {
+      stretch.driver == new.child
+    }
+  } by {
+    meaning.has_one_driver(rig.attachments, new.parent, stretch.driver, new.child, frame)
+  }
+
+  stretches
     .filter(stretch => stretch.driver == new.child)
     .map(stretch => Conflict { frames: stretch.frames, attachment_ids: stretch.through })
 }

@@ -85,6 +85,7 @@ pub proof fn chains_never_fork(
   }
 }
 
+// So whichever driver a search finds is the only one.
 pub proof fn has_one_driver(links: [Attachment], object: Str, one: Str, other: Str, frame: Int) {
   require has_no_double_hold(links)
   require ultimately_drives(links, one, object, frame),
@@ -101,5 +102,100 @@ pub proof fn has_one_driver(links: [Attachment], object: Str, one: Str, other: S
     } else {
       chains_never_fork(links, object, other, one, frame, b.count, a.count)
     }
+  }
+}
+
+pub proof fn moves_with_itself(links: [Attachment], object: Str, frame: Int) {
+  claim moves_with(links, object, object, frame)
+
+  follower_moves(links, object, object, frame, Distance { count: 0 })
+}
+
+// Either the old attachments lead from the object to the leader, or they lead up to the new one and
+// on from it.
+spec fn is_joined_by(
+  links: [Attachment],
+  new: Attachment,
+  object: Str,
+  leader: Str,
+  frame: Int,
+) -> Bool {
+  moves_with(links, object, leader, frame)
+    or (is_active(new, frame)
+      and moves_with(links, object, new.child, frame)
+      and moves_with(links, new.parent, leader, frame))
+}
+
+proof fn chain_splits(
+  links: [Attachment],
+  new: Attachment,
+  object: Str,
+  leader: Str,
+  frame: Int,
+  distance: Int,
+) {
+  require follows(links + [new], object, leader, frame, distance)
+  claim is_joined_by(links, new, object, leader, frame)
+  decreases distance
+
+  moves_with_itself(links, object, frame)
+  if distance > 0 {
+    prove every link in links + [new] {
+      if link.child == object
+          and is_active(link, frame)
+          and follows(links + [new], link.parent, leader, frame, distance - 1) {
+        is_joined_by(links, new, object, leader, frame)
+      }
+    } by {
+      chain_splits(links, new, link.parent, leader, frame, distance - 1)
+      if links.has(link) {
+        moves_with_parent(links, object, link, frame)
+        if moves_with(links, link.parent, leader, frame) {
+          movement_passes_down(links, object, link.parent, leader, frame)
+        } else {
+          movement_passes_down(links, object, link.parent, new.child, frame)
+        }
+      }
+    }
+  }
+}
+
+// Any circle that appears when an attachment is added goes through that attachment.
+proof fn only_new_closes(links: [Attachment], new: Attachment, link: Attachment, frame: Frame) {
+  require has_no_circle(links), (links + [new]).has(link), not closes_circle(links, new, frame)
+  claim not closes_circle(links + [new], link, frame)
+  prove every distance: Distance {
+    if follows(links + [new], link.parent, link.child, frame, distance.count) {
+      is_joined_by(links, new, link.parent, link.child, frame)
+    }
+  } by {
+    chain_splits(links, new, link.parent, link.child, frame, distance.count)
+  }
+
+  if links.has(link)
+      and is_active(link, frame)
+      and moves_with(links, new.parent, link.child, frame)
+      and moves_with(links, link.parent, new.child, frame) {
+    moves_with_parent(links, new.parent, link, frame)
+    movement_passes_down(links, new.parent, link.parent, new.child, frame)
+  }
+}
+
+pub proof fn adding_is_sound(links: [Attachment], new: Attachment) {
+  require is_sound(links)
+  require every frame: Frame {
+    not holds_twice(links, new, frame) and not closes_circle(links, new, frame)
+  }
+
+  claim is_sound(links + [new])
+  prove every link in links {
+    not holds_twice(links, new, max(link.frames.first, new.frames.first))
+  }
+
+  prove has_no_double_hold(links + [new])
+  prove every link in links + [new] {
+    every frame: Frame { not closes_circle(links + [new], link, frame) }
+  } by {
+    only_new_closes(links, new, link, frame)
   }
 }

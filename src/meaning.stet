@@ -1,6 +1,7 @@
 // What the spec's words mean, one frame at a time. Only claims use these, and they call no code.
 part lemmas
 
+import ./frames { Frame }
 import ./rigs { Attachment }
 
 pub spec fn is_active(link: Attachment, frame: Int) -> Bool {
@@ -41,6 +42,10 @@ pub spec fn ultimately_drives(links: [Attachment], driver: Str, object: Str, fra
   moves_with(links, object, driver, frame) and is_free(links, driver, frame)
 }
 
+pub spec fn holds_twice(links: [Attachment], new: Attachment, frame: Int) -> Bool {
+  is_active(new, frame) and not is_free(links, new.child, frame)
+}
+
 pub spec fn has_no_double_hold(links: [Attachment]) -> Bool {
   every one in links {
     every other in links {
@@ -50,4 +55,20 @@ pub spec fn has_no_double_hold(links: [Attachment]) -> Bool {
         or other.frames.last < one.frames.first
     }
   }
+}
+
+// Whether the attachment is one of a circle, all of whose attachments are active on the frame.
+pub spec fn closes_circle(links: [Attachment], link: Attachment, frame: Int) -> Bool {
+  is_active(link, frame) and moves_with(links, link.parent, link.child, frame)
+}
+
+pub spec fn has_no_circle(links: [Attachment]) -> Bool {
+  every link in links {
+    every frame: Frame { not closes_circle(links, link, frame) }
+  }
+}
+
+// What's true of every rig that's saved.
+pub spec fn is_sound(links: [Attachment]) -> Bool {
+  has_no_double_hold(links) and has_no_circle(links)
 }
