@@ -43,6 +43,10 @@ expect Frames(1, 10).joined(Frames(12, 20)) is none
 
 // The frames that are in just one of the two, in order.
 pub fn Frames.differences(self, other: Frames) -> List<Frames> {
+  claim every frame: Frame {
+    (any part in result { part.has(frame) }) == (@has(frame) != other.has(frame))
+  }
+
   both = @overlap(other)
     else return if @first < other.first { [self, other] } else { [other, self] }
   (first, last) = (min(@first, other.first), max(@last, other.last))

@@ -199,3 +199,85 @@ pub proof fn adding_is_sound(links: [Attachment], new: Attachment) {
     only_new_closes(links, new, link, frame)
   }
 }
+
+// Whether anything follows the leader at just this distance.
+pub spec fn has_follower_at(links: [Attachment], leader: Str, frame: Int, distance: Int) -> Bool {
+  any object: Name { follows(links, object, leader, frame, distance) }
+}
+
+pub proof fn chains_have_no_gaps(
+  links: [Attachment],
+  object: Name,
+  leader: Str,
+  frame: Int,
+  near: Int,
+  far: Int,
+) {
+  require follows(links, object, leader, frame, far), 0 <= near <= far
+  claim has_follower_at(links, leader, frame, near)
+  decreases far
+
+  if near < far {
+    prove every link in links {
+      if follows(links, link.parent, leader, frame, far - 1) {
+        has_follower_at(links, leader, frame, near)
+      }
+    } by {
+      chains_have_no_gaps(links, link.parent, leader, frame, near, far - 1)
+    }
+  }
+}
+
+proof fn never_follows_itself(links: [Attachment], object: Str, frame: Frame, distance: Int) {
+  require has_no_circle(links), follows(links, object, object, frame, distance)
+  claim distance == 0
+  prove every link in links {
+    if link.child == object
+        and is_active(link, frame)
+        and follows(links, link.parent, object, frame, distance - 1) {
+      closes_circle(links, link, frame)
+    }
+  } by {
+    follower_moves(links, link.parent, object, frame, Distance { count: distance - 1 })
+  }
+}
+
+proof fn has_one_distance(
+  links: [Attachment],
+  object: Str,
+  leader: Str,
+  frame: Frame,
+  one: Int,
+  other: Int,
+) {
+  require is_sound(links)
+  require follows(links, object, leader, frame, one), follows(links, object, leader, frame, other)
+  claim one == other
+
+  chains_never_fork(links, object, leader, leader, frame, min(one, other), max(one, other))
+  never_follows_itself(links, leader, frame, max(one, other) - min(one, other))
+}
+
+// If two objects both follow the top one, and one follows the other, then it's further from the
+// top.
+pub proof fn follower_is_further(
+  links: [Attachment],
+  object: Str,
+  leader: Str,
+  top: Str,
+  frame: Frame,
+  far: Int,
+  near: Int,
+) {
+  require is_sound(links), moves_with(links, object, leader, frame)
+  require follows(links, object, top, frame, far), follows(links, leader, top, frame, near)
+  claim if object == leader { near == far } else { near < far }
+  prove every gap: Distance {
+    if follows(links, object, leader, frame, gap.count) { far == gap.count + near }
+  } by {
+    chains_join(links, object, leader, top, frame, gap.count, near)
+    has_one_distance(links, object, top, frame, far, gap.count + near)
+  }
+
+  if object == leader { has_one_distance(links, object, top, frame, far, near) }
+}

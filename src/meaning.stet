@@ -2,6 +2,7 @@
 part lemmas
 
 import ./frames { Frame }
+import ./names { Name }
 import ./rigs { Attachment }
 
 pub spec fn is_active(link: Attachment, frame: Int) -> Bool {

@@ -4,23 +4,66 @@
 // No one order of objects will always do: a cup may follow a hand early in the shot, and the hand
 // follow the cup later. So a plan orders steps, and an object may have steps in several stages.
 import json { Json }
-import ./frames { Frames }
+import ./frames { Frame, Frames }
+import ./meaning { Distance, follows, is_active, is_sound, moves_with }
 import ./names { Name }
-import ./rigs { Rig }
+import ./rigs { Attachment, Rig }
 
 pub data Step is Json { object: Name, frames: Frames }
 
 // Steps that only depend on earlier stages, in order of object and then of frame.
 pub type Stage = List<Step>
 
+spec fn includes(ranges: [Frames], frame: Int) -> Bool {
+  any range in ranges { range.first <= frame <= range.last }
+}
+
+spec fn recomputes(steps: [Step], object: Str, frame: Int) -> Bool {
+  any step in steps {
+    step.object == object and step.frames.first <= frame <= step.frames.last
+  }
+}
+
+// Whether the steps are exactly what the revision reaches through this many attachments.
+spec fn is_stage(steps: [Step], rig: Rig, revised: Str, ranges: [Frames], distance: Int) -> Bool {
+  every object: Name, frame: Frame {
+    recomputes(steps, object, frame)
+      == (includes(ranges, frame) and follows(rig.attachments, object, revised, frame, distance))
+  }
+}
+
 // Stage n has whatever follows the revised object through n attachments, on the frames that it
 // does.
 pub fn stages(rig: Rig, revised: Name, ranges: [Frames]) -> List<Stage> {
+  // The plan has all that the revision reaches, and nothing else.
+  claim every object: Name, frame: Frame {
+    (any stage in result { recomputes(stage, object, frame) })
+      == (includes(ranges, frame) and moves_with(rig.attachments, object, revised, frame))
+  } by {
+    reaches_exactly(result, rig, revised, ranges, object, frame)
+  }
+
+  // On any frame, an object is in just one stage, which is after that of anything that drives it.
+  claim every late in 0..result.size, early in 0..result.size, object: Name, leader: Name, frame: Frame {
+    if is_sound(rig.attachments)
+        and moves_with(rig.attachments, object, leader, frame)
+        and recomputes(result[late], object, frame)
+        and recomputes(result[early], leader, frame) {
+      if object == leader { early == late } else { early < late }
+    }
+  } by {
+    meaning.follower_is_further(rig.attachments, object, leader, revised, frame, late, early)
+  }
+
   var done = List<Stage>()
   var stage = merged(ranges.map(frames => Step { object: revised, frames }))
   while not stage.is_empty() {
+    invariant every at in 0..done.size { is_stage(done[at], rig, revised, ranges, at) }
+    invariant is_stage(stage, rig, revised, ranges, done.size)
+
     if done.size > rig.attachments.size { panic("a saved rig has no circle") }
     next = merged(followers(rig, stage))
+    prove is_stage(next, rig, revised, ranges, done.size + 1)
     done.push(stage)
     stage = next
   }
@@ -28,11 +71,32 @@ pub fn stages(rig: Rig, revised: Name, ranges: [Frames]) -> List<Stage> {
   done
 }
 
+spec fn has_parent_in(steps: [Step], links: [Attachment], object: Str, frame: Int) -> Bool {
+  any link in links {
+    link.child == object and is_active(link, frame) and recomputes(steps, link.parent, frame)
+  }
+}
+
 // What is directly attached to these steps' objects, during these steps' frames.
 fn followers(rig: Rig, steps: [Step]) -> List<Step> {
+  claim every object: Name, frame: Frame {
+    recomputes(result, object, frame) == has_parent_in(steps, rig.attachments, object, frame)
+  }
+
   var found = List<Step>()
-  for step in steps {
-    for link in rig.with_parent(step.object) {
+  for at, step in steps {
+    invariant every object: Name, frame: Frame {
+      recomputes(found, object, frame) == has_parent_in(steps[..at], rig.attachments, object, frame)
+    }
+
+    held = rig.with_parent(step.object)
+    for link_at, link in held {
+      invariant every object: Name, frame: Frame {
+        recomputes(found, object, frame)
+          == (has_parent_in(steps[..at], rig.attachments, object, frame)
+            or (step.frames.has(frame) and not meaning.is_free(held[..link_at], object, frame)))
+      }
+
       frames = link.frames.overlap(step.frames) else continue
       found.push(Step { object: link.child, frames })
     }
@@ -43,9 +107,17 @@ fn followers(rig: Rig, steps: [Step]) -> List<Step> {
 
 // Sorts the steps, and joins those of an object that overlap or touch.
 fn merged(take steps: List<Step>) -> Stage {
+  claim every object: Name, frame: Frame {
+    recomputes(result, object, frame) == recomputes(old steps, object, frame)
+  }
+
   steps.sort_by(step => (step.object[..], step.frames.first))
   var stage = Stage()
-  for step in steps {
+  for at, step in steps {
+    invariant every object: Name, frame: Frame {
+      recomputes(stage, object, frame) == recomputes(steps[..at], object, frame)
+    }
+
     if edit stage.last() is some(previous)
         and previous.object == step.object
         and previous.frames.joined(step.frames) is some(both) {
@@ -56,4 +128,44 @@ fn merged(take steps: List<Step>) -> Stage {
   }
 
   stage
+}
+
+// Once a stage is empty, so is every later one, and so the plan may stop there.
+proof fn reaches_exactly(
+  plan: [Stage],
+  rig: Rig,
+  revised: Str,
+  ranges: [Frames],
+  object: Name,
+  frame: Frame,
+) {
+  require every at in 0..plan.size { is_stage(plan[at], rig, revised, ranges, at) }
+  require is_stage([], rig, revised, ranges, plan.size)
+  claim (any stage in plan { recomputes(stage, object, frame) })
+    == (includes(ranges, frame) and moves_with(rig.attachments, object, revised, frame))
+
+  prove every at in 0..plan.size {
+    recomputes(plan[at], object, frame)
+      == (includes(ranges, frame) and follows(rig.attachments, object, revised, frame, at))
+  }
+
+  prove every at in 0..plan.size {
+    if recomputes(plan[at], object, frame) { moves_with(rig.attachments, object, revised, frame) }
+  } by {
+    meaning.follower_moves(rig.attachments, object, revised, frame, Distance { count: at })
+  }
+
+  prove every distance: Distance {
+    if includes(ranges, frame)
+        and follows(rig.attachments, object, revised, frame, distance.count) {
+      0 <= distance.count < plan.size
+    }
+  } by {
+    if distance.count >= plan.size {
+      prove not meaning.has_follower_at(rig.attachments, revised, frame, plan.size)
+      meaning.chains_have_no_gaps(
+        rig.attachments, object, revised, frame, plan.size, distance.count,
+      )
+    }
+  }
 }
