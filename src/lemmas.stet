@@ -281,3 +281,41 @@ pub proof fn follower_is_further(
 
   if object == leader { has_one_distance(links, object, top, frame, far, near) }
 }
+
+proof fn chain_was_there(
+  links: [Attachment],
+  kept: [Attachment],
+  object: Str,
+  leader: Str,
+  frame: Int,
+  distance: Int,
+) {
+  require every link in kept { links.has(link) }
+  require follows(kept, object, leader, frame, distance)
+  claim follows(links, object, leader, frame, distance)
+  decreases distance
+
+  if distance > 0 {
+    prove every link in kept {
+      if follows(kept, link.parent, leader, frame, distance - 1) {
+        follows(links, link.parent, leader, frame, distance - 1)
+      }
+    } by {
+      chain_was_there(links, kept, link.parent, leader, frame, distance - 1)
+    }
+  }
+}
+
+// This is why a withdrawal needs no check.
+pub proof fn removing_is_sound(links: [Attachment], kept: [Attachment]) {
+  require is_sound(links), every link in kept { links.has(link) }
+  claim is_sound(kept)
+  prove every link in kept, frame: Frame, distance: Distance {
+    if follows(kept, link.parent, link.child, frame, distance.count) {
+      moves_with(links, link.parent, link.child, frame)
+    }
+  } by {
+    chain_was_there(links, kept, link.parent, link.child, frame, distance.count)
+    follower_moves(links, link.parent, link.child, frame, distance)
+  }
+}
