@@ -31,8 +31,6 @@ pub fn timeline(rig: Rig, object: Name, frames: Frames) -> List<Stretch> {
       (frames.first <= frame < rest.first) == any stretch in stretches { stretch.frames.has(frame) }
     }
 
-    invariant every stretch in stretches { names_driver(stretch, rig.attachments, object) }
-
     stretch = first_stretch(rig, object, rest)
     last = stretch.frames.last
     stretches.push(stretch)

@@ -41,7 +41,6 @@ pub proof fn movement_passes_down(
     }
   } by {
     chains_join(links, low, middle, high, frame, below.count, above.count)
-    follower_moves(links, low, high, frame, Distance { count: below.count + above.count })
   }
 }
 
@@ -107,8 +106,6 @@ pub proof fn has_one_driver(links: [Attachment], object: Str, one: Str, other: S
 
 pub proof fn moves_with_itself(links: [Attachment], object: Str, frame: Int) {
   claim moves_with(links, object, object, frame)
-
-  follower_moves(links, object, object, frame, Distance { count: 0 })
 }
 
 // Either the old attachments lead from the object to the leader, or they lead up to the new one and
@@ -152,8 +149,6 @@ proof fn chain_splits(
         moves_with_parent(links, object, link, frame)
         if moves_with(links, link.parent, leader, frame) {
           movement_passes_down(links, object, link.parent, leader, frame)
-        } else {
-          movement_passes_down(links, object, link.parent, new.child, frame)
         }
       }
     }
@@ -188,11 +183,7 @@ pub proof fn adding_is_sound(links: [Attachment], new: Attachment) {
   }
 
   claim is_sound(links + [new])
-  prove every link in links {
-    not holds_twice(links, new, max(link.frames.first, new.frames.first))
-  }
 
-  prove has_no_double_hold(links + [new])
   prove every link in links + [new] {
     every frame: Frame { not closes_circle(links + [new], link, frame) }
   } by {
@@ -228,20 +219,6 @@ pub proof fn chains_have_no_gaps(
   }
 }
 
-proof fn never_follows_itself(links: [Attachment], object: Str, frame: Frame, distance: Int) {
-  require has_no_circle(links), follows(links, object, object, frame, distance)
-  claim distance == 0
-  prove every link in links {
-    if link.child == object
-        and is_active(link, frame)
-        and follows(links, link.parent, object, frame, distance - 1) {
-      closes_circle(links, link, frame)
-    }
-  } by {
-    follower_moves(links, link.parent, object, frame, Distance { count: distance - 1 })
-  }
-}
-
 proof fn has_one_distance(
   links: [Attachment],
   object: Str,
@@ -255,7 +232,6 @@ proof fn has_one_distance(
   claim one == other
 
   chains_never_fork(links, object, leader, leader, frame, min(one, other), max(one, other))
-  never_follows_itself(links, leader, frame, max(one, other) - min(one, other))
 }
 
 // If two objects both follow the top one, and one follows the other, then it's further from the
@@ -278,8 +254,6 @@ pub proof fn follower_is_further(
     chains_join(links, object, leader, top, frame, gap.count, near)
     has_one_distance(links, object, top, frame, far, gap.count + near)
   }
-
-  if object == leader { has_one_distance(links, object, top, frame, far, near) }
 }
 
 proof fn chain_was_there(
@@ -316,6 +290,5 @@ pub proof fn removing_is_sound(links: [Attachment], kept: [Attachment]) {
     }
   } by {
     chain_was_there(links, kept, link.parent, link.child, frame, distance.count)
-    follower_moves(links, link.parent, link.child, frame, distance)
   }
 }

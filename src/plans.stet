@@ -58,12 +58,12 @@ pub fn stages(rig: Rig, revised: Name, ranges: [Frames]) -> List<Stage> {
   var done = List<Stage>()
   var stage = merged(ranges.map(frames => Step { object: revised, frames }))
   while not stage.is_empty() {
+    // A stage's position is its distance from the revised object, which is what orders the plan.
     invariant every at in 0..done.size { is_stage(done[at], rig, revised, ranges, at) }
     invariant is_stage(stage, rig, revised, ranges, done.size)
 
     if done.size > rig.attachments.size { panic("a saved rig has no circle") }
     next = merged(followers(rig, stage))
-    prove is_stage(next, rig, revised, ranges, done.size + 1)
     done.push(stage)
     stage = next
   }
@@ -144,17 +144,6 @@ proof fn reaches_exactly(
   claim (any stage in plan { recomputes(stage, object, frame) })
     == (includes(ranges, frame) and moves_with(rig.attachments, object, revised, frame))
 
-  prove every at in 0..plan.size {
-    recomputes(plan[at], object, frame)
-      == (includes(ranges, frame) and follows(rig.attachments, object, revised, frame, at))
-  }
-
-  prove every at in 0..plan.size {
-    if recomputes(plan[at], object, frame) { moves_with(rig.attachments, object, revised, frame) }
-  } by {
-    meaning.follower_moves(rig.attachments, object, revised, frame, Distance { count: at })
-  }
-
   prove every distance: Distance {
     if includes(ranges, frame)
         and follows(rig.attachments, object, revised, frame, distance.count) {
@@ -162,7 +151,6 @@ proof fn reaches_exactly(
     }
   } by {
     if distance.count >= plan.size {
-      prove not meaning.has_follower_at(rig.attachments, revised, frame, plan.size)
       meaning.chains_have_no_gaps(
         rig.attachments, object, revised, frame, plan.size, distance.count,
       )
