@@ -1,7 +1,9 @@
 // These tests run the real server beside an empty database, on a simulated network and clock.
+import error
 import json
 import keys { FakeKeys }
 import tasks
+import server/access_test { Customer }
 import server/db { Schema }
 import server/scenarios {
   Reply, TestClient, anonymous, as_user, becomes_true, day, kill, start, wait,
@@ -151,6 +153,20 @@ test "publishing needs an animator, a shot, proper names and a free child" {
   })
 }
 
+test "the database refuses a double hold, whoever writes it" {
+  with_server(() => {
+    shot = add_shot()
+    _ = publish(admin(), shot, "cup", "hand", Frames(1, 9))
+    _ = publish(admin(), shot, "cup", "tray", Frames(10, 20))
+    with db.Pool = db.new_pool(), db.Db = test_db.of_scene() {
+      expect db.execute("update attachment set last_frame = 10 where id = 1") fails error.Error {
+        status: 409,
+        ..,
+      }
+    }
+  })
+}
+
 test "when three animators close a circle at once, just one is refused" {
   with_server(() => {
     (animators, shot) = (["ann", "bo", "cy"].map(name => add_account(name)), add_shot())
@@ -278,6 +294,29 @@ test "only its author or the staff change an attachment, and only in its own sho
     expect ann.delete("{shot}/attachments/1").status() == 204
     expect ann.get("{other_shot}/attachments").body == untouched
   })
+}
+
+// ## Roles
+
+fn set_up_crew(name: Str) -> Customer {
+  (animator, pipeline, shot) =
+    (add_account(name), add_account("{name}'s farm", :pipeline), add_shot(name))
+  _ = publish(animator, shot, "cup", "hand", Frames(1, 9))
+  _ = retime(animator, shot, 1, Frames(1, 5))
+  _ = revise(animator, shot, "hand", [Frames(1, 9)])
+  _ = animator.get("{shot}/drivers?object=cup&first=1&last=9")
+  Customer {
+    people: [animator, pipeline],
+    refused: [(pipeline, "POST PUT DELETE /*")],
+    staff: [admin()],
+    staff_only: ["/accounts/*"],
+  }
+}
+
+// This finds each route by itself, so it covers those that are added later.
+test "no route lets the pipeline write, or an animator manage accounts" {
+  set_time_limit(5m)
+  access_test.run(with_server, set_up_crew, [:shared("/shots/*")])
 }
 
 // ## The whole server against the model

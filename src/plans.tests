@@ -39,3 +39,23 @@ test "a plan agrees with the model" (wishes: List<Wish>, ends: List<(SmallFrame,
     expect stages(Rig(links), prop.name, ranges) == model.plan(links, prop.name, ranges)
   }
 }
+
+test "publishing or withdrawing recomputes just what then follows another chain" (
+  wishes: List<Wish>,
+) {
+  links = model.granted(wishes)
+  for link in links {
+    others = links.filter(each => each != link)
+    plan = stages(Rig(links), link.child, [link.frames])
+    expect stages(Rig(others), link.child, [link.frames]) == plan
+
+    for prop in Prop.all {
+      for frame in model.whole_shot.first..=model.whole_shot.last {
+        is_stale = model.chain(links, prop.name, frame) != model.chain(others, prop.name, frame)
+        expect is_stale == plan.any(
+          stage => stage.any(step => step.object == prop.name and step.frames.has(frame))
+        )
+      }
+    }
+  }
+}
