@@ -4,6 +4,7 @@
 - **Can an object follow two things on one frame,** as with a box that's blended between two hands? The spec speaks of what "ultimately drives each object", so we assume one driver, and refuse the second attachment.
 - **How does the pipeline want to be told?** We assume that it polls each shot's numbered revisions. The service calls nobody.
 - **Are any shots private?** We assume one studio, where everyone with a token sees every shot.
+- **Are 1,000 attachments in a shot enough?** A crowd might need more. The quota is there because the longest plan grows with its square, and is sent in one reply.
 
 ## What must always hold
 1. Nothing ever follows itself round a circle on any frame, even if two of us publish at the same moment.
@@ -12,3 +13,15 @@
 4. An object is always recomputed after whatever drives it on that frame.
 5. A plan has every object and frame that the revision reaches, and none that it can't reach.
 6. The pipeline never misses a change, and a plan that it has read never changes.
+
+## Other rules
+- Frames are whole numbers within a billion of zero. A shot has no range of its own, so a pre-roll or a longer cut needs no change.
+- An attachment only affects the frames on which it's active. Where a cup rests after it's let go counts as its own movement, so a revision of the hand doesn't reach those frames.
+- Objects aren't registered. Any name is an object, and one that's attached to nothing is its own driver.
+- Names are compared exactly, so "Cup" isn't "cup". They have 1 to 200 bytes, with no ASCII control characters and no space at either end.
+- An attachment is accepted or refused whole. If it overlaps another of the same child's, even to the same parent, it's refused as `already_attached`, and circles aren't looked for.
+- A plan begins with the revised object itself, and uses the attachments as that revision left them.
+- A refusal makes no revision, and nor does retiming an attachment to the frames that it has.
+- An attachment's id is the number of the revision that published it. It keeps its id and its author when it's retimed.
+- A shot holds up to 1,000 attachments at a time, and a revised movement has 1 to 100 ranges, in any order.
+- Shots and their histories are never deleted.
