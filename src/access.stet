@@ -5,7 +5,7 @@ import json { Json }
 import keys
 import sql { Row }
 import server/auth
-import server/http { MaybeStaff, SignedIn, Staff }
+import server/http { Staff }
 import server/row_ids { Id }
 import server/tables
 import server/verbs
