@@ -1,11 +1,6 @@
-import ./model { Wish, attach }
+import ./model { Wish, attach, refused_for }
 
 fn circle(found: [(Frames, List<Int>)]) -> Refusal { refused_for(:circle, found) }
-
-fn refused_for(reason: Reason, found: [(Frames, List<Int>)]) -> Refusal {
-  conflicts = found.map(((frames, attachment_ids)) => Conflict { frames, attachment_ids })
-  Refusal { reason, conflicts }
-}
 
 test "a circle that lasts one frame is refused" {
   rig = Rig([attach(1, "cup", "hand", 1, 50), attach(2, "hand", "railing", 50, 99)])
@@ -34,27 +29,11 @@ test "a cup can change hands between two frames, but not on one" {
     == refused_for(:already_attached, [(Frames(20, 20), [1])])
 }
 
-fn model_refusal(links: [Attachment], new: Attachment) -> Refusal? {
-  taken = model.runs<List<Int>>(frame => {
-    _ = try model.active([new], new.child, frame)
-    [(try model.active(links, new.child, frame)).id]
-  })
-
-  if not taken.is_empty() { return refused_for(:already_attached, taken) }
-
-  closed = model.runs<List<Int>>(frame => {
-    if not model.is_in_circle(links + [new], new.child, frame) { return none }
-    model.chain(links + [new], new.child, frame)[1..].map(link => link.id)
-  })
-
-  if closed.is_empty() { none } else { circle(closed) }
-}
-
 test "refusals agree with the model" (wishes: List<Wish>) {
   var links = List<Attachment>()
   for id, wish in wishes {
     new = wish.attachment(id)
-    expect refusal(Rig(links), new) == model_refusal(links, new)
+    expect refusal(Rig(links), new) == model.refusal(links, new)
     if model.accepts(links, new) { links.push(new) }
   }
 }

@@ -19,25 +19,12 @@ test "a timeline may run from the least frame to the greatest" {
 test "a timeline agrees with the model" (wishes: List<Wish>) {
   links = model.granted(wishes)
   for prop in Prop.all {
-    expected = model.runs(
-      frame => some(
-        (
-          model.driver(links, prop.name, frame),
-          model.chain(links, prop.name, frame).map(link => link.id),
-        )
-      )
-    )
-
     expect timeline(Rig(links), prop.name, whole_shot)
-      == expected.map(((frames, (driver, through))) => Stretch { frames, driver, through })
+      == model.timeline(links, prop.name, whole_shot)
   }
 }
 
 test "a frame's drivers agree with the model" (wishes: List<Wish>, frame: SmallFrame) {
   links = model.granted(wishes)
-  named =
-    Prop.all.filter(prop => links.any(link => link.child == prop.name or link.parent == prop.name))
-  expect on_frame(Rig(links), frame) == named.sorted_by(prop => prop.name).map(prop => {
-    Driven { object: prop.name, driver: model.driver(links, prop.name, frame) }
-  })
+  expect on_frame(Rig(links), frame) == model.on_frame(links, frame)
 }

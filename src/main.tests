@@ -337,6 +337,11 @@ fn ModelShot.revise(edit self, object: Str, ranges: [Frames]) {
   @plans.push(model.plan(@links, object, ranges))
 }
 
+fn ModelShot.change_to(edit self, links: [Attachment]) {
+  @plans.push(model.plan_between(@links, links))
+  @links = copy links
+}
+
 // Takes the action on both the server and the model.
 fn ModelShot.act(edit self, client: TestClient, shot: Str, action: Action) {
   match action {
@@ -346,8 +351,7 @@ fn ModelShot.act(edit self, client: TestClient, shot: Str, action: Action) {
       reply = publish(client, shot, new.child, new.parent, new.frames)
       expect reply.status() == if is_accepted { 201 } else { 409 }
       if not is_accepted { return }
-      @links.push(new)
-      @revise(new.child, [new.frames])
+      @change_to(@links + [new])
     }
     :retime_oldest(ends) => {
       before = copy @links.first() else return
@@ -356,13 +360,11 @@ fn ModelShot.act(edit self, client: TestClient, shot: Str, action: Action) {
       expect retime(client, shot, new.id, new.frames).status()
         == if is_accepted { 200 } else { 409 }
       if not is_accepted or new == before { return }
-      @links[0] = new
-      @revise(new.child, model.switched(before, new))
+      @change_to([new] + @links[1..])
     }
     :withdraw_oldest => if not @links.is_empty() {
-      link = @links.remove(0)
-      expect client.delete("{shot}/attachments/{link.id}").status() == 204
-      @revise(link.child, [link.frames])
+      expect client.delete("{shot}/attachments/{@links[0].id}").status() == 204
+      @change_to(copy @links[1..])
     }
     :revise(prop, ends) => {
       expect revise(client, shot, prop.name, [model.between(ends)]).status() == 201

@@ -1,5 +1,7 @@
 // A slow model of the spec, which looks at one frame at a time, and small shots to try it on. It
 // shares the code's records, and none of its logic.
+import ./conflicts { Conflict, Reason, Refusal }
+import ./drivers { Driven, Stretch }
 import ./frames { Frame, Frames }
 import ./names { Name }
 import ./plans { Step }
@@ -82,33 +84,82 @@ pub fn runs<T: Equal + Copy + Owned>(answer_on: fn(Frame) -> T?) -> List<(Frames
   found
 }
 
+pub fn refused_for(reason: Reason, found: [(Frames, List<Int>)]) -> Refusal {
+  conflicts = found.map(((frames, attachment_ids)) => Conflict { frames, attachment_ids })
+  Refusal { reason, conflicts }
+}
+
+pub fn refusal(links: [Attachment], new: Attachment) -> Refusal? {
+  taken = runs<List<Int>>(frame => {
+    _ = try active([new], new.child, frame)
+    [(try active(links, new.child, frame)).id]
+  })
+
+  if not taken.is_empty() { return refused_for(:already_attached, taken) }
+
+  closed = runs<List<Int>>(frame => {
+    if not is_in_circle(links + [new], new.child, frame) { return none }
+    chain(links + [new], new.child, frame)[1..].map(link => link.id)
+  })
+
+  if closed.is_empty() { none } else { refused_for(:circle, closed) }
+}
+
+pub fn timeline(links: [Attachment], object: Str, wanted: Frames) -> List<Stretch> {
+  found = runs<(Text, List<Int>)>(frame => {
+    if frame < wanted.first or wanted.last < frame { return none }
+    (driver(links, object, frame), chain(links, object, frame).map(link => link.id))
+  })
+
+  found.map(((frames, (top, through))) => Stretch { frames, driver: top, through })
+}
+
+pub fn on_frame(links: [Attachment], frame: Int) -> List<Driven> {
+  Prop.all
+    .filter(prop => links.any(link => link.child == prop.name or link.parent == prop.name))
+    .sorted_by(prop => prop.name)
+    .map(prop => Driven { object: prop.name, driver: driver(links, prop.name, frame) })
+}
+
 // How many attachments lead from the object up to the revised one, if it's reached on this frame.
 fn distance(links: [Attachment], object: Str, revised: Str, frame: Int) -> Int? {
   if object == revised { return 0 }
   1 + (try chain(links, object, frame).find_where(link => link.parent == revised))
 }
 
-pub fn plan(links: [Attachment], revised: Str, ranges: [Frames]) -> List<List<Step>> {
+// Makes a plan from the stage, if any, that each object is in on each frame.
+fn staged(stage_of: fn(Str, Frame) -> Int?) -> List<List<Step>> {
   var stages = List.filled(Prop.all.size, List<Step>())
   for prop in Prop.all.sorted_by(each => each.name) {
-    reached = runs<Int>(frame => {
-      if not ranges.any(range => range.first <= frame <= range.last) { return none }
-      distance(links, prop.name, revised, frame)
-    })
-
-    for (frames, stage) in reached { stages[stage].push(Step { object: prop.name, frames }) }
+    for (frames, stage) in runs<Int>(frame => stage_of(prop.name, frame)) {
+      stages[stage].push(Step { object: prop.name, frames })
+    }
   }
 
   stages.filter(stage => not stage.is_empty())
 }
 
-// Each frame on which just one of an attachment's two versions is active.
-pub fn switched(before: Attachment, after: Attachment) -> List<Frames> {
-  var found = List<Frames>()
-  for frame in whole_shot.first..=whole_shot.last {
-    versions = [before, after].count(link => link.frames.first <= frame <= link.frames.last)
-    if versions == 1 { found.push(Frames { first: frame, last: frame }) }
-  }
+pub fn plan(links: [Attachment], revised: Str, ranges: [Frames]) -> List<List<Step>> {
+  staged((object, frame) => {
+    if not ranges.any(range => range.first <= frame <= range.last) { return none }
+    distance(links, object, revised, frame)
+  })
+}
 
-  found
+// The objects that this one follows on a frame, nearest first.
+fn leaders(links: [Attachment], object: Str, frame: Int) -> List<Name> {
+  chain(links, object, frame).map(link => link.parent)
+}
+
+// The plan for a change of attachments. It isn't told what the change was, and goes only by whose
+// chain differs. An object waits one stage for each of its leaders that's stale too.
+pub fn plan_between(before: [Attachment], after: [Attachment]) -> List<List<Step>> {
+  staged((object, frame) => {
+    if not is_stale(before, after, object, frame) { return none }
+    leaders(after, object, frame).count(leader => is_stale(before, after, leader, frame))
+  })
+}
+
+fn is_stale(before: [Attachment], after: [Attachment], object: Str, frame: Int) -> Bool {
+  leaders(before, object, frame) != leaders(after, object, frame)
 }
