@@ -1,6 +1,6 @@
 // These tests run the real server beside an empty database, on a simulated network and clock.
 import error
-import json
+import json { Json }
 import keys { FakeKeys }
 import tasks
 import server/access_test { Customer }
@@ -11,9 +11,9 @@ import server/scenarios {
 import server/test_db
 import ./drivers { Driven, Stretch }
 import ./frames { Frame, Frames }
-import ./model { Prop, SmallFrame, Wish }
+import ./model { Wish }
+import ./model_shot { Action, Answer, ModelShot, Person, Request }
 import ./plans { Stage }
-import ./rigs { Attachment }
 
 with scenarios
 
@@ -321,69 +321,92 @@ test "no route lets the pipeline write, or an animator manage accounts" {
 
 // ## The whole server against the model
 
-type Action =
-  | publish(Wish)
-  | retime_oldest((SmallFrame, SmallFrame))
-  | withdraw_oldest
-  | revise(Prop, (SmallFrame, SmallFrame))
+// A real shot, and a client for each Person.
+data Scene { shot: Text, clients: List<TestClient> }
 
-type Actions = List<Action> where it.size <= 12
-type Wishes = List<Wish> where it.size <= 8
-
-// The attachments that stand now, and the plan of each revision so far.
-data ModelShot { links: List<Attachment> = [], plans: List<List<Stage>> = [] }
-
-fn ModelShot.revise(edit self, object: Str, ranges: [Frames]) {
-  @plans.push(model.plan(@links, object, ranges))
+fn set_scene() -> Scene {
+  Scene { shot: add_shot(), clients: [admin(), add_account("ann"), add_account("bo")] }
 }
 
-fn ModelShot.change_to(edit self, links: [Attachment]) {
-  @plans.push(model.plan_between(@links, links))
-  @links = copy links
+fn decoded<T: Json + Owned>(reply: Reply, status: Int) -> T {
+  expect reply.status() == status
+  json.decode<T>(reply.body)
 }
 
-// Takes the action on both the server and the model.
-fn ModelShot.act(edit self, client: TestClient, shot: Str, action: Action) {
-  match action {
-    :publish(wish) => {
-      new = wish.attachment(@plans.size + 1)
-      is_accepted = model.accepts(@links, new)
-      reply = publish(client, shot, new.child, new.parent, new.frames)
-      expect reply.status() == if is_accepted { 201 } else { 409 }
-      if not is_accepted { return }
-      @change_to(@links + [new])
-    }
-    :retime_oldest(ends) => {
-      before = copy @links.first() else return
-      new = Attachment { ..before, frames: model.between(ends) }
-      is_accepted = model.accepts(@links[1..], new)
-      expect retime(client, shot, new.id, new.frames).status()
-        == if is_accepted { 200 } else { 409 }
-      if not is_accepted or new == before { return }
-      @change_to([new] + @links[1..])
-    }
-    :withdraw_oldest => if not @links.is_empty() {
-      expect client.delete("{shot}/attachments/{@links[0].id}").status() == 204
-      @change_to(copy @links[1..])
-    }
-    :revise(prop, ends) => {
-      expect revise(client, shot, prop.name, [model.between(ends)]).status() == 201
-      @revise(prop.name, [model.between(ends)])
-    }
+fn failure_in(reply: Reply) -> Answer? {
+  match reply.status() {
+    403 => :forbidden
+    404 => :not_found
+    409 => :refused(decoded(reply, 409))
+    else => none
   }
 }
 
-test "every plan in a shot's history agrees with the model" (wishes: Wishes, actions: Actions) {
-  with_server(() => {
-    shot = add_shot()
-    var expected = ModelShot {}
-    for wish in wishes { expected.act(admin(), shot, :publish(wish)) }
-    for action in actions { expected.act(admin(), shot, action) }
+fn Scene.call(self, who: Person, request: Request) -> Reply {
+  client = @clients[Int(who)]
+  match request {
+    :publish(wish) =>
+      publish(client, @shot, wish.child.name, wish.parent.name, model.between(wish.ends))
+    :retime(id, frames) => retime(client, @shot, id, frames)
+    :withdraw(id) => client.delete("{@shot}/attachments/{id}")
+    :revise(prop, ranges) => revise(client, @shot, prop.name, ranges)
+    :list_attachments => client.get("{@shot}/attachments")
+    :timeline(prop, frames) =>
+      client.get("{@shot}/drivers?object={prop.name}&first={frames.first}&last={frames.last}")
+    :on_frame(frame) => client.get("{@shot}/frames/{frame}")
+    :feed(after) => client.get("{@shot}/revisions?after={after}")
+    :plan(number) => client.get("{@shot}/revisions/{number}")
+  }
+}
 
-    expect admin().get("{shot}/attachments").json_at("items") == json.encode(expected.links)
-    expect last_revision(shot) == expected.plans.size
-    for index, plan in expected.plans {
-      expect admin().get("{shot}/revisions/{index + 1}").json_at("stages") == json.encode(plan)
+fn Scene.answer(self, who: Person, request: Request) -> Answer {
+  reply = @call(who, request)
+  failure_in(reply) else match request {
+    :publish(_) => :saved(decoded(reply, 201))
+    :retime(_, _) => :saved(decoded(reply, 200))
+    :withdraw(_) => {
+      expect reply.status() == 204
+      :withdrawn
     }
+    :revise(_, _) => :plan(decoded(reply, 201))
+    :list_attachments => :listing(decoded(reply, 200))
+    :timeline(_, _) => :timeline(decoded(reply, 200))
+    :on_frame(_) => :on_frame(decoded(reply, 200))
+    :feed(_) => :feed(decoded(reply, 200))
+    :plan(_) => :plan(decoded(reply, 200))
+  }
+}
+
+// Sends the request to both the server and the model.
+fn Scene.compare(self, edit expected: ModelShot, who: Person, request: Request) {
+  expect @answer(who, request) == expected.answer(who, request)
+}
+
+fn Scene.compare_everything(self, edit expected: ModelShot) {
+  for question in expected.questions() { @compare(edit expected, :bo, question) }
+}
+
+type Wishes = List<(Person, Wish)> where it.size <= 8
+type Actions = List<(Person, Action)> where it.size <= 12
+
+test "every answer in a shot's history agrees with the model" (wishes: Wishes, actions: Actions) {
+  with_server(() => {
+    scene = set_scene()
+
+    // Another shot has the same names, ids and revision numbers, and neither may affect the other.
+    other = Scene { ..scene, shot: add_shot("stairs") }
+    var expected = ModelShot {}, expected_other = ModelShot {}
+    for (who, wish) in wishes {
+      scene.compare(edit expected, who, :publish(wish))
+      other.compare(edit expected_other, who, :publish(wish))
+    }
+
+    for (who, action) in actions {
+      scene.compare(edit expected, who, expected.request_for(action))
+      scene.compare(edit expected, who, :list_attachments)
+    }
+
+    scene.compare_everything(edit expected)
+    other.compare_everything(edit expected_other)
   })
 }

@@ -1,0 +1,164 @@
+// What the whole server should answer about one shot, by the slow model.
+import json { Json }
+import ./conflicts { Conflict, Reason }
+import ./drivers { Driven, Stretch }
+import ./frames { Frames }
+import ./model { Prop, SmallFrame, Wish }
+import ./names { Name }
+import ./plans { Stage }
+import ./revisions { Cause }
+import ./rigs { Attachment }
+
+pub table Person | account_id: Int {
+  admin          | 1
+  ann            | 2
+  bo             | 3
+}
+
+pub type Request =
+  | publish(Wish)
+  | retime(id: Int, Frames)
+  | withdraw(id: Int)
+  | revise(Prop, List<Frames>)
+  | list_attachments
+  | timeline(Prop, Frames)
+  | on_frame(Int)
+  | feed(after: Int)
+  | plan(number: Int)
+
+// These are written from README.md, and have all of a reply but its time and its error's sentence.
+pub data Revision is Json {
+  number: Int,
+  cause: Cause,
+  object: Name,
+  ranges: List<Frames>,
+  author_id: Int,
+}
+
+pub data Plan is Json { revision: Revision, stages: List<Stage> }
+pub data Feed is Json { items: List<Revision>, last_revision: Int }
+pub data Listing is Json { revision: Int, items: List<Attachment> }
+pub data Timeline is Json { revision: Int, stretches: List<Stretch> }
+pub data FrameView is Json { revision: Int, objects: List<Driven> }
+pub data Report is Json { code: Reason, conflicts: List<Conflict>, attachments: List<Attachment> }
+
+pub type Answer =
+  | saved(Attachment)
+  | withdrawn
+  | refused(Report)
+  | forbidden
+  | not_found
+  | listing(Listing)
+  | timeline(Timeline)
+  | on_frame(FrameView)
+  | feed(Feed)
+  | plan(Plan)
+
+// The attachments that stand now, and each revision so far.
+pub data ModelShot { links: List<Attachment> = [], history: List<Plan> = [] }
+
+pub fn ModelShot.answer(edit self, who: Person, request: Request) -> Answer {
+  revision = @history.size
+  match request {
+    :publish(wish) => {
+      new = Attachment { ..wish.attachment(revision + 1), author_id: who.account_id }
+      @try_to_save(who, :attached, new)
+    }
+    :retime(id, frames) => {
+      link = copy @find(id) else return :not_found
+      if not who.may_change(link) { return :forbidden }
+      if frames == link.frames { return :saved(link) }
+      @try_to_save(who, :retimed, Attachment { ..link, frames })
+    }
+    :withdraw(id) => {
+      if not who.may_change(@find(id) else return :not_found) { return :forbidden }
+      @change_to(who, :withdrawn, @links.filter(link => link.id != id))
+      :withdrawn
+    }
+    :revise(prop, ranges) => {
+      @record(who, :moved, prop.name, ranges, model.plan(@links, prop.name, ranges))
+      :plan(@history[revision])
+    }
+    :list_attachments => :listing(Listing { revision, items: @links })
+    :timeline(prop, frames) =>
+      :timeline(Timeline { revision, stretches: model.timeline(@links, prop.name, frames) })
+    :on_frame(frame) => :on_frame(FrameView { revision, objects: model.on_frame(@links, frame) })
+    :feed(after) => {
+      items = @history.map(plan => plan.revision).filter(each => each.number > after)
+      :feed(Feed { items, last_revision: revision })
+    }
+    :plan(number) => :plan(@history.get(number - 1) else return :not_found)
+  }
+}
+
+fn Person.may_change(self, link: Attachment) -> Bool {
+  self == :admin or link.author_id == @account_id
+}
+
+fn ModelShot.find(self, id: Int) -> Attachment? { @links.first_where(link => link.id == id) }
+
+fn ModelShot.try_to_save(edit self, who: Person, cause: Cause, new: Attachment) -> Answer {
+  others = @links.filter(link => link.id != new.id)
+  if model.refusal(others, new) is some(refusal) {
+    conflicts = refusal.conflicts
+    attachments = others.filter(link => conflicts.any(each => each.attachment_ids.has(link.id)))
+    return :refused(Report { code: refusal.reason, conflicts, attachments })
+  }
+
+  @change_to(who, cause, (others + [new]).sorted_by(link => link.id))
+  :saved(new)
+}
+
+// The revision's object and frames are read from its plan, which isn't told what was changed.
+fn ModelShot.change_to(edit self, who: Person, cause: Cause, take links: List<Attachment>) {
+  stages = model.plan_between(@links, links)
+  @record(who, cause, stages[0][0].object, stages[0].map(step => step.frames), stages)
+  @links = links
+}
+
+fn ModelShot.record(
+  edit self,
+  who: Person,
+  cause: Cause,
+  object: Name,
+  ranges: [Frames],
+  stages: [Stage],
+) {
+  number = @history.size + 1
+  revision = Revision { number, cause, object, ranges, author_id: who.account_id }
+  @history.push(Plan { revision, stages })
+}
+
+// ## Generated requests
+
+type Ends = (SmallFrame, SmallFrame)
+
+// A generated id would seldom exist, so this picks one of the attachments published so far.
+type Pick = Int where 0 <= it <= 7
+
+pub type Action = publish(Wish) | retime(Pick, Ends) | withdraw(Pick) | revise(Prop, Ends, Ends?)
+
+pub fn ModelShot.request_for(self, action: Action) -> Request {
+  match action {
+    :publish(wish) => :publish(wish)
+    :retime(pick, ends) => :retime(@picked_id(pick), model.between(ends))
+    :withdraw(pick) => :withdraw(@picked_id(pick))
+    :revise(prop, ends, none) => :revise(prop, [model.between(ends)])
+    :revise(prop, ends, some(more)) => :revise(prop, [model.between(ends), model.between(more)])
+  }
+}
+
+// It may have been withdrawn since.
+fn ModelShot.picked_id(self, pick: Pick) -> Int {
+  published = @history.filter(plan => plan.revision.cause == :attached)
+  if published.is_empty() { 1 } else { published[pick % published.size].revision.number }
+}
+
+// Asks for all that there is to know about the shot.
+pub fn ModelShot.questions(self) -> List<Request> {
+  var asked: List<Request> = [:list_attachments, :feed(0)]
+  for prop in Prop.all { asked.push(:timeline(prop, model.whole_shot)) }
+  for frame in model.whole_shot.first..=model.whole_shot.last { asked.push(:on_frame(frame)) }
+  for number in 0..=@history.size + 1 { asked.push(:plan(number)) }
+  asked
+}
