@@ -21,6 +21,7 @@
 - Names are compared exactly, so "Cup" isn't "cup". They have 1 to 200 bytes, with no ASCII control characters and no space at either end.
 - An attachment is accepted or refused whole. If it overlaps another of the same child's, even to the same parent, it's refused as `already_attached`, and circles aren't looked for.
 - A plan begins with the revised object itself, and uses the attachments as that revision left them.
+- A retiming's revision lists the frames that are gained and those that are lost as separate ranges, even if they touch. Its plan joins them.
 - A refusal makes no revision, and nor does retiming an attachment to the frames that it has.
 - An attachment's id is the number of the revision that published it. It keeps its id and its author when it's retimed.
 - A shot holds up to 1,000 attachments at a time, and a revised movement has 1 to 100 ranges, in any order.

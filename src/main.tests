@@ -1,4 +1,5 @@
 // These tests run the real server beside an empty database, on a simulated network and clock.
+import concurrency_check
 import error
 import json { Json }
 import keys { FakeKeys }
@@ -11,7 +12,7 @@ import server/scenarios {
 import server/test_db
 import ./drivers { Driven, Stretch }
 import ./frames { Frame, Frames }
-import ./model { Wish }
+import ./model { Prop, SmallFrame, Wish }
 import ./model_shot { Action, Answer, ModelShot, Person, Request }
 import ./plans { Stage }
 
@@ -265,6 +266,17 @@ test "retiming revises only the frames that change, and withdrawing revises the 
   })
 }
 
+test "an attachment that's moved next door is two ranges in the feed, and one step in the plan" {
+  with_server(() => {
+    shot = add_shot()
+    _ = publish(admin(), shot, "cup", "hand", Frames(3, 3))
+    _ = retime(admin(), shot, 1, Frames(0, 2))
+    plan = admin().get("{shot}/revisions/2")
+    expect plan.json_at("revision.ranges") == json.encode([Frames(0, 2), Frames(3, 3)])
+    expect stages_in(plan) == ["cup 0-3"]
+  })
+}
+
 test "an attachment can't be stretched into a circle, and stays as it was" {
   with_server(() => {
     (ann, shot) = (add_account("ann"), add_shot())
@@ -408,5 +420,95 @@ test "every answer in a shot's history agrees with the model" (wishes: Wishes, a
 
     scene.compare_everything(edit expected)
     other.compare_everything(edit expected_other)
+  })
+}
+
+// ## Races
+
+type Call = concurrency_check.Call<(Person, Request), Answer>
+
+// The gaps let one caller begin while another is partway through its transaction.
+fn Scene.timed(self, who: Person, request: Request) -> Call {
+  pace = concurrency_check.Timing { gaps: [0s, 0s, 1ms, 3ms] }
+  concurrency_check.call((who, request), pace, _ => @answer(who, request))
+}
+
+// Does as the pipeline would: reads on from the last revision that it saw, and gets each plan.
+fn Scene.follow(self, take seen: Int, polls: Int) -> List<Call> {
+  var calls = List<Call>()
+  for _ in 0..polls {
+    polled = @timed(:bo, :feed(seen))
+    calls.push(polled)
+    some(:feed(feed)) = polled.result else panic("the feed is always there")
+    for revision in feed.items {
+      calls.push(@timed(:bo, :plan(revision.number)))
+      seen = revision.number
+    }
+  }
+
+  calls
+}
+
+// Each animator sends their requests while the others do, and while the pipeline follows. All of
+// the answers, and the shot that's left, have to be the model's for some order of those requests.
+fn Scene.race(self, before: ModelShot, animators: [List<(Person, Request)>]) {
+  known = before.history.size
+  (written, followed) = tasks.all(
+    () => tasks.map(animators, requests => requests.map(((who, request)) => @timed(who, request))),
+    () => @follow(known, polls: 3),
+  )
+
+  afterward = @follow(known, polls: 1) + [@timed(:bo, :list_attachments)]
+  calls = concurrency_check.merge(written + [followed, afterward])
+  expect calls.all(call => call.result is not none)
+  expect concurrency_check.find_violation(before, calls, (expected, call) => {
+    call.result == expected.answer(call.request.0, call.request.1)
+  }) is none
+}
+
+fn wish_for(child: Prop, parent: Prop, first: SmallFrame, last: SmallFrame) -> Request {
+  :publish(Wish { child, parent, ends: (first, last) })
+}
+
+test "any two changes that get in each other's way are taken one at a time" {
+  set_time_limit(3m)
+  rivals: List<Request> = [
+    :retime(1, Frames(0, 5)),
+    :retime(2, Frames(4, 9)),     // With the first, this would close a circle.
+    wish_for(:hand, :cup, 4, 5),  // So would this, and with the second it's a double hold.
+    :retime(1, Frames(1, 8)),     // This is only accepted once 2 is withdrawn.
+    :withdraw(1),
+    :withdraw(2),
+    :revise(:hand, [Frames(0, 9)]),
+  ]
+
+  one = each(0..rivals.size)
+  other = each(one..rivals.size)
+  with_server(() => {
+    scene = set_scene()
+    var expected = ModelShot {}
+    scene.compare(edit expected, :ann, wish_for(:cup, :hand, 0, 2))
+    scene.compare(edit expected, :ann, wish_for(:hand, :cup, 7, 9))
+    scene.compare(edit expected, :bo, wish_for(:arm, :cup, 0, 9))
+    simulate(only: [], () => scene.race(expected, [
+      [(:ann, rivals[one])],
+      [(:admin, rivals[other])],
+    ]))
+  })
+}
+
+type FewActions = List<Action> where it.size <= 3
+
+test "three animators and the pipeline agree with some order of their requests" (
+  wishes: Wishes,
+  actions: [FewActions; 3],
+) {
+  with_server(() => {
+    scene = set_scene()
+    var expected = ModelShot {}
+    for (who, wish) in wishes { scene.compare(edit expected, who, :publish(wish)) }
+    scene.race(expected, Person.all.map(who => {
+      actions[Int(who)].map(action => (who, expected.request_for(action)))
+    }))
   })
 }

@@ -112,7 +112,15 @@ fn ModelShot.try_to_save(edit self, who: Person, cause: Cause, new: Attachment) 
 // The revision's object and frames are read from its plan, which isn't told what was changed.
 fn ModelShot.change_to(edit self, who: Person, cause: Cause, take links: List<Attachment>) {
   stages = model.plan_between(@links, links)
-  @record(who, cause, stages[0][0].object, stages[0].map(step => step.frames), stages)
+  object = stages[0][0].object
+
+  // Frames that are gained and frames that are lost are separate ranges, even if they touch.
+  switched = model.runs<Bool>(frame => {
+    if not stages[0].any(step => step.frames.first <= frame <= step.frames.last) { return none }
+    model.active(links, object, frame) is none
+  })
+
+  @record(who, cause, object, switched.map(run => run.0), stages)
   @links = links
 }
 
