@@ -2,6 +2,7 @@
 """Races two real copies of the server on one database, and then asks for the largest replies."""
 import json
 import os
+import random
 import subprocess
 import time
 import urllib.error
@@ -22,7 +23,7 @@ def call(method, path, body=None, copy=0):
     )
     try:
         with urllib.request.urlopen(request, timeout=60) as reply:
-            return reply.status, json.load(reply)
+            return reply.status, None if reply.status == 204 else json.load(reply)
     except urllib.error.HTTPError as refusal:
         return refusal.code, json.load(refusal)
 
@@ -76,6 +77,85 @@ def race_round_a_ring(name, size=24):
     assert [each["number"] for each in feed["items"]] == list(range(1, size))
 
 
+PROPS = ["cup", "hand", "arm", "rail", "cart"]
+FRAMES = range(12)
+
+
+def chains(attachments):
+    """What each object follows on each frame, nearest first. Fails on a circle or a double hold."""
+    parents = {}
+    for each in attachments:
+        for frame in range(each["frames"]["first"], each["frames"]["last"] + 1):
+            assert (each["child"], frame) not in parents, ("a double hold", attachments)
+            parents[each["child"], frame] = each["parent"]
+
+    def climb(name, frame, below=()):
+        assert name not in below, ("a circle", attachments)
+        parent = parents.get((name, frame))
+        return [] if parent is None else [parent] + climb(parent, frame, (*below, name))
+
+    return {(name, frame): climb(name, frame) for name in PROPS for frame in FRAMES}
+
+
+def animate(shot, seed, turns=40):
+    """Makes random changes to anyone's attachments."""
+    rng = random.Random(seed)
+    for _ in range(turns):
+        copy = rng.randrange(2)
+        standing = call("GET", f"{shot}/attachments", copy=copy)[1]["items"]
+        chains(standing)
+        ends = sorted(rng.choices(FRAMES, k=2))
+        kind = rng.choice(["publish", "retime", "retime", "withdraw"]) if len(standing) > 3 else "publish"
+        if kind == "publish":
+            status, reply = call("POST", f"{shot}/attachments", link(*rng.sample(PROPS, 2), *ends), copy)
+        else:
+            path = f"{shot}/attachments/{rng.choice(standing)['id']}"
+            method, tail, body = ("PUT", "/frames", frames(*ends)) if kind == "retime" else ("DELETE", "", None)
+            status, reply = call(method, path + tail, body, copy)
+
+        # Another animator may have got in the way, or withdrawn the attachment just before.
+        outcome = reply["code"] if status == 409 else status
+        assert outcome in {
+            "publish": (201, "circle", "already_attached"),
+            "retime": (200, 404, "circle", "already_attached"),
+            "withdraw": (204, 404),
+        }[kind], (kind, status, reply)
+
+
+def follow_while_animators_work(animators=8):
+    """The pipeline keeps its own copy of every chain, from nothing but the feed's plans."""
+    shot = add_shot("busy")
+    plans = []
+    baked, stale = chains([]), set()
+    with ThreadPoolExecutor(animators) as pool:
+        work = [pool.submit(animate, shot, seed) for seed in range(animators)]
+        while True:
+            is_quiet = all(each.done() for each in work)
+            listing = call("GET", f"{shot}/attachments", copy=len(plans) % 2)[1]
+            while len(plans) < listing["revision"]:
+                feed = call("GET", f"{shot}/revisions?after={len(plans)}&limit=1", copy=len(plans) % 2)[1]
+                assert [each["number"] for each in feed["items"]] == [len(plans) + 1], feed
+                plans.append(call("GET", f"{shot}/revisions/{len(plans) + 1}", copy=len(plans) % 2)[1])
+                for step in sum(plans[-1]["stages"], []):
+                    first, last = step["frames"]["first"], step["frames"]["last"]
+                    stale |= {(step["object"], frame) for frame in range(first, last + 1)}
+
+            # It recomputes only what it was told to, and then nothing may be out of date.
+            now = chains(listing["items"])
+            while stale:
+                key = stale.pop()
+                baked[key] = now[key]
+            assert baked == now, listing
+            if is_quiet:
+                break
+
+    for each in work:
+        each.result()
+    assert {plan["revision"]["cause"] for plan in plans} == {"attached", "retimed", "withdrawn"}
+    for plan in plans:
+        assert expect(200, "GET", f"{shot}/revisions/{plan['revision']['number']}") == plan
+
+
 def fill_a_shot(half=500):
     """A long chain hangs from a hook that's picked up many times, which makes the longest plan."""
     shot = add_shot("full")
@@ -119,6 +199,7 @@ try:
         wait_until_up(copy)
     for turn in range(5):
         race_round_a_ring(f"ring {turn}")
+    follow_while_animators_work()
     fill_a_shot()
 finally:
     for server in servers:
