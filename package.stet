@@ -8,3 +8,6 @@ limits src/main.stet
   // One file says which rows a statement can reach. Plain SQL can reach any.
   only src/access may use server/tables
   nobody may use db.unchecked
+
+  // A shot's history has one way in, so the rules there cover every route.
+  only src/history may use src/access.attachments_to_change, src/access.revisions_to_add

@@ -12,10 +12,21 @@ import ./access { Role }
 import ./accounts
 import ./attachments
 import ./database
+import ./history
 import ./lookups
 import ./refusals
 import ./revisions
 import ./shots
+
+// Only these functions write to the database. Attachments are written by `history.save` alone.
+claim never uses Db.write except [
+  accounts.add_account,
+  accounts.replace_token,
+  shots.add_shot,
+  history.lock,
+  history.save,
+  history.save_movement,
+]
 
 // The longest plan that a shot can have takes about 2 s and 300 MB, which is past the usual limits.
 const rig_limits = http.Options { cpu: 10s, memory: 512 << 20 }

@@ -1,12 +1,12 @@
 // What the whole server should answer about one shot, by the slow model.
 import json { Json }
+import ./changes { Cause }
 import ./conflicts { Conflict, Reason }
 import ./drivers { Driven, Stretch }
 import ./frames { Frames }
 import ./model { Prop, SmallFrame, Wish }
 import ./names { Name }
 import ./plans { Stage }
-import ./revisions { Cause }
 import ./rigs { Attachment }
 
 pub table Person | account_id: Int {

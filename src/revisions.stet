@@ -6,7 +6,9 @@ import server/db { Tx }
 import server/http { Created, SignedIn }
 import server/verbs { Verbs }
 import ./access { Animator }
+import ./changes { Cause }
 import ./frames { Frames }
+import ./history
 import ./names { Name }
 import ./plans { Stage }
 import ./shots
@@ -17,13 +19,6 @@ pub fn add_routes(edit router: http.Router<Text>) {
   router.change_then("POST /shots/:shot_id/revisions", revise, show_revised)
 }
 
-pub type Cause = moved | attached | retimed | withdrawn
-pub Cause is Json
-pub Cause is Row
-
-// The frames on which an object no longer moves as it did.
-pub data Change { cause: Cause, object: Name, ranges: List<Frames> }
-
 data Revision is Json, Row {
   number: Int,
   cause: Cause,
@@ -31,23 +26,6 @@ data Revision is Json, Row {
   ranges: AsText<List<Frames>>,
   author_id: Int,
   made_at: Moment,
-}
-
-// Returns the revision's number. The shot's row stays locked until the commit, so revisions appear
-// in order and with no gaps, and a reader who asks for those after a number can't miss one.
-pub fn record(edit tx: Tx, animator: Animator, shot_id: Int, change: Change) -> Int {
-  number = error.found(tx.execute_one<Int>("""
-    update {access.shots_to_change(animator)} set last_revision = last_revision + 1
-    where id = {shot_id} returning last_revision
-    """))
-
-  tx.execute("""
-    insert into {access.revisions_to_add(animator)} (shot_id, number, cause, object, ranges, author_id)
-    values ({shot_id}, {number}, {change.cause}, {change.object}, {AsText(change.ranges)},
-      {access.account_id(animator)})
-    """)
-
-  number
 }
 
 type PageSize = Int where 1 <= it <= 100
@@ -74,8 +52,7 @@ fn revise(
   shot_id: Int,
   movement: Movement,
 ) -> http.Noted<db.NoNote, RevisionKey> {
-  change = Change { cause: :moved, object: movement.object, ranges: movement.ranges }
-  number = record(edit tx, animator, shot_id, change)
+  number = history.save_movement(edit tx, animator, shot_id, movement.object, movement.ranges)
   http.Noted { note: (), reply: RevisionKey { shot_id, number } }
 }
 

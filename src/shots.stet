@@ -20,9 +20,11 @@ pub data Shot is Json, Row { id: Id<Shots>, name: Name, last_revision: Int }
 
 pub fn find(edit tx: Tx, id: Int) -> Shot { error.found(tx.find<Shot>(access.shots(), id)) }
 
-pub fn current_rig(edit tx: Tx, id: Int) -> Rig {
-  Rig(tx.all<Attachment>("select * from {access.attachments(id)} where until is null order by id"))
+pub fn current_attachments(edit tx: Tx, id: Int) -> List<Attachment> {
+  tx.all<Attachment>("select * from {access.attachments(id)} where until is null order by id")
 }
+
+pub fn current_rig(edit tx: Tx, id: Int) -> Rig { Rig(current_attachments(edit tx, id)) }
 
 // The rig as that revision left it, whatever has happened since.
 pub fn rig_at(edit tx: Tx, id: Int, revision: Int) -> Rig {

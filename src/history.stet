@@ -1,0 +1,68 @@
+// Adds to a shot's history. No other module may write a revision or an attachment.
+import error
+import json { AsText }
+import server/db { Tx }
+import ./access { Animator }
+import ./changes { Change }
+import ./frames { Frames }
+import ./names { Name }
+import ./rigs { Attachment }
+import ./shots { Shot }
+
+// A locked shot's attachments. Only one change can be saved from them, since a second would take
+// the same revision number, and the database would refuse it.
+pub check Locked { pub shot_id: Int, pub next_revision: Int, pub attachments: List<Attachment> }
+
+pub fn lock(edit tx: Tx, animator: Animator, shot_id: Int) -> Locked {
+  next_revision = lock_next_revision(edit tx, animator, shot_id)
+  Locked { shot_id, next_revision, attachments: shots.current_attachments(edit tx, shot_id) }
+}
+
+pub fn save(edit tx: Tx, animator: Animator, shot: Locked, change: Change) {
+  (shot_id, revision) = (shot.shot_id, shot.next_revision)
+  record(edit tx, animator, shot_id, revision, change)
+
+  rows = access.attachments_to_change(animator, shot_id)
+  if change.removed is some(link) {
+    tx.must_change("update {rows} set until = {revision} where id = {link.id} and until is null")
+  }
+
+  if change.added is some(link) {
+    tx.execute("""
+      insert into {rows} (shot_id, id, since, child, parent, first_frame, last_frame, author_id)
+      values ({shot_id}, {link.id}, {revision}, {link.child}, {link.parent},
+        {link.frames.first}, {link.frames.last}, {link.author_id})
+      """)
+  }
+}
+
+// Returns the revision's number. A movement changes no attachment, so none has to be loaded.
+pub fn save_movement(
+  edit tx: Tx,
+  animator: Animator,
+  shot_id: Int,
+  object: Name,
+  ranges: [Frames],
+) -> Int {
+  number = lock_next_revision(edit tx, animator, shot_id)
+  record(edit tx, animator, shot_id, number, Change { cause: :moved, object, ranges })
+  number
+}
+
+// The shot's row stays locked until the commit, so revisions appear in order and with no gaps, and
+// a reader who asks for those after a number can't miss one.
+fn lock_next_revision(edit tx: Tx, animator: Animator, shot_id: Int) -> Int {
+  error.found(tx.find_for_update<Shot>(access.shots_to_change(animator), shot_id)).last_revision + 1
+}
+
+fn record(edit tx: Tx, animator: Animator, shot_id: Int, number: Int, change: Change) {
+  tx.must_change(
+    "update {access.shots_to_change(animator)} set last_revision = {number} where id = {shot_id}"
+  )
+
+  tx.execute("""
+    insert into {access.revisions_to_add(animator)} (shot_id, number, cause, object, ranges, author_id)
+    values ({shot_id}, {number}, {change.cause}, {change.object}, {AsText(change.ranges)},
+      {access.account_id(animator)})
+    """)
+}
