@@ -54,7 +54,8 @@ fn retime(animator: Animator, edit tx: Tx, shot_id: Int, id: Int, frames: Frames
 
 fn withdraw(animator: Animator, edit tx: Tx, shot_id: Int, id: Int) {
   shot = history.lock(edit tx, animator, shot_id)
-  history.save(edit tx, animator, shot, changes.withdraw(find_to_change(animator, shot, id)))
+  link = find_to_change(animator, shot, id)
+  history.save(edit tx, animator, shot, changes.withdraw(shot.attachments, link))
 }
 
 fn find_to_change(animator: Animator, shot: Locked, id: Int) -> Attachment {

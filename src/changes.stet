@@ -3,7 +3,8 @@ import error
 import json { Json }
 import sql { Row }
 import ./conflicts
-import ./frames { Frames }
+import ./frames { Frame, Frames }
+import ./meaning { is_harmless, is_sound }
 import ./names { Name }
 import ./refusals
 import ./rigs { Attachment, Rig }
@@ -24,7 +25,29 @@ pub data Change {
   added: Attachment? = none,
 }
 
+// The attachments that stand once the change is saved.
+pub spec fn applied(links: [Attachment], change: Change) -> [Attachment] {
+  kept = if change.removed is some(link) { without(links, link) } else { links }
+  if change.added is some(link) { kept + [link] } else { kept }
+}
+
+spec fn without(links: [Attachment], link: Attachment) -> [Attachment] {
+  links.filter(each => each != link)
+}
+
+// Whether the change leaves no circle and no double hold, in a shot that had neither.
+pub spec fn keeps_sound(links: [Attachment], change: Change) -> Bool {
+  not is_sound(links) or is_sound(applied(links, change))
+}
+
 pub fn publish(links: [Attachment], new: Attachment) -> Change {
+  claim if succeeds {
+    applied(links, result) == links + [new] and keeps_sound(links, result)
+  }
+
+  // Nothing is refused that would have done no harm, while the shot has room.
+  claim if is_harmless(links, new) and links.size < 1_000 { succeeds }
+
   check_fits(Rig(links), new)
   if links.size >= max_per_shot {
     fail error.conflict("This shot has as many attachments as it can hold.", code: "shot_full")
@@ -35,16 +58,32 @@ pub fn publish(links: [Attachment], new: Attachment) -> Change {
 
 // Only the frames that the attachment gains or loses are revised.
 pub fn retime(links: [Attachment], link: Attachment, frames: Frames) -> Change {
-  new = Attachment { ..link, frames }
-  check_fits(Rig(links.filter(each => each != link)), new)
+  spec retimed = Attachment { ..link, frames }
+  claim if succeeds { applied(links, result) == without(links, link) + [retimed] }
+  claim if succeeds { keeps_sound(links, result) }
+  claim if is_harmless(without(links, link), retimed) { succeeds }
+
+  (others, new) = (links.filter(each => each != link), Attachment { ..link, frames })
+  proof if is_sound(links) { meaning.removing_is_sound(links, others) }
+  check_fits(Rig(others), new)
   ranges = link.frames.differences(frames)
   Change { cause: :retimed, object: link.child, ranges, removed: link, added: new }
 }
 
-pub fn withdraw(link: Attachment) -> Change {
+pub fn withdraw(links: [Attachment], link: Attachment) -> Change {
+  claim applied(links, result) == without(links, link)
+  claim if is_sound(links) { keeps_sound(links, result) } by {
+    meaning.removing_is_sound(links, without(links, link))
+  }
+
   Change { cause: :withdrawn, object: link.child, ranges: [link.frames], removed: link }
 }
 
 fn check_fits(rig: Rig, new: Attachment) {
+  claim if is_sound(rig.attachments) and succeeds { is_sound(rig.attachments + [new]) }
+  claim if is_harmless(rig.attachments, new) { succeeds } by {
+    meaning.harmless_has_no_conflict(rig.attachments, new)
+  }
+
   if conflicts.refusal(rig, new) is some(refusal) { fail refusals.to_error(rig, refusal) }
 }

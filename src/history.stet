@@ -18,7 +18,13 @@ pub fn lock(edit tx: Tx, animator: Animator, shot_id: Int) -> Locked {
   Locked { shot_id, next_revision, attachments: shots.current_attachments(edit tx, shot_id) }
 }
 
+// Every route that calls this has to prove these rules, including one that's added later.
 pub fn save(edit tx: Tx, animator: Animator, shot: Locked, change: Change) {
+  proved require changes.keeps_sound(shot.attachments, change)
+  proved require if change.removed is some(link) {
+    shot.attachments.has(link) and access.may_change_work_of(animator, link.author_id)
+  }
+
   (shot_id, revision) = (shot.shot_id, shot.next_revision)
   record(edit tx, animator, shot_id, revision, change)
 

@@ -292,3 +292,20 @@ pub proof fn removing_is_sound(links: [Attachment], kept: [Attachment]) {
     chain_was_there(links, kept, link.parent, link.child, frame, distance.count)
   }
 }
+
+pub proof fn harmless_has_no_conflict(links: [Attachment], new: Attachment) {
+  require is_harmless(links, new)
+  claim is_sound(links)
+  claim every frame: Frame {
+    not holds_twice(links, new, frame) and not closes_circle(links, new, frame)
+  }
+
+  removing_is_sound(links + [new], links)
+  prove every frame: Frame, distance: Distance {
+    if follows(links, new.parent, new.child, frame, distance.count) {
+      moves_with(links + [new], new.parent, new.child, frame)
+    }
+  } by {
+    chain_was_there(links + [new], links, new.parent, new.child, frame, distance.count)
+  }
+}

@@ -73,3 +73,8 @@ pub spec fn has_no_circle(links: [Attachment]) -> Bool {
 pub spec fn is_sound(links: [Attachment]) -> Bool {
   has_no_double_hold(links) and has_no_circle(links)
 }
+
+// Whether the attachment is a new one, and there'd be no circle or double hold with it.
+pub spec fn is_harmless(links: [Attachment], new: Attachment) -> Bool {
+  not links.has(new) and is_sound(links + [new])
+}
