@@ -40,10 +40,32 @@ pub spec fn keeps_sound(links: [Attachment], change: Change) -> Bool {
   not is_sound(links) or is_sound(applied(links, change))
 }
 
+// Whether the change's revision reaches just the objects and frames whose chain it alters.
+pub spec fn is_told_exactly(links: [Attachment], change: Change) -> Bool {
+  not is_sound(links)
+    or meaning.reaches_what_differs(links, applied(links, change), change.object, change.ranges)
+}
+
+// Whether the change only switches its object's parent on or off, over its ranges.
+spec fn is_switch(links: [Attachment], change: Change) -> Bool {
+  meaning.switches(links, applied(links, change), change.object, change.ranges)
+}
+
+proof fn switch_is_told_exactly(links: [Attachment], change: Change) {
+  require keeps_sound(links, change), not is_sound(links) or is_switch(links, change)
+  claim is_told_exactly(links, change)
+
+  if is_sound(links) {
+    meaning.switch_reaches_what_differs(links, applied(links, change), change.object, change.ranges)
+  }
+}
+
 pub fn publish(links: [Attachment], new: Attachment) -> Change {
   claim if succeeds {
     applied(links, result) == links + [new] and keeps_sound(links, result)
   }
+
+  claim if succeeds { is_told_exactly(links, result) } by { switch_is_told_exactly(links, result) }
 
   // Nothing is refused that would have done no harm, while the shot has room.
   claim if is_harmless(links, new) and links.size < 1_000 { succeeds }
@@ -61,6 +83,10 @@ pub fn retime(links: [Attachment], link: Attachment, frames: Frames) -> Change {
   spec retimed = Attachment { ..link, frames }
   claim if succeeds { applied(links, result) == without(links, link) + [retimed] }
   claim if succeeds { keeps_sound(links, result) }
+  claim if succeeds and links.has(link) { is_told_exactly(links, result) } by {
+    switch_is_told_exactly(links, result)
+  }
+
   claim if is_harmless(without(links, link), retimed) { succeeds }
 
   (others, new) = (links.filter(each => each != link), Attachment { ..link, frames })
@@ -76,10 +102,20 @@ pub fn withdraw(links: [Attachment], link: Attachment) -> Change {
     meaning.removing_is_sound(links, without(links, link))
   }
 
+  claim if links.has(link) { is_told_exactly(links, result) } by {
+    switch_is_told_exactly(links, result)
+  }
+
   Change { cause: :withdrawn, object: link.child, ranges: [link.frames], removed: link }
 }
 
 fn check_fits(rig: Rig, new: Attachment) {
+  claim every frame: Frame {
+    if is_sound(rig.attachments) and succeeds {
+      not meaning.holds_twice(rig.attachments, new, frame)
+    }
+  }
+
   claim if is_sound(rig.attachments) and succeeds { is_sound(rig.attachments + [new]) }
   claim if is_harmless(rig.attachments, new) { succeeds } by {
     meaning.harmless_has_no_conflict(rig.attachments, new)

@@ -21,6 +21,7 @@ pub fn lock(edit tx: Tx, animator: Animator, shot_id: Int) -> Locked {
 // Every route that calls this has to prove these rules, including one that's added later.
 pub fn save(edit tx: Tx, animator: Animator, shot: Locked, change: Change) {
   proved require changes.keeps_sound(shot.attachments, change)
+  proved require changes.is_told_exactly(shot.attachments, change)
   proved require if change.removed is some(link) {
     shot.attachments.has(link) and access.may_change_work_of(animator, link.author_id)
   }

@@ -280,6 +280,24 @@ proof fn chain_was_there(
   }
 }
 
+pub proof fn movement_was_there(
+  links: [Attachment],
+  kept: [Attachment],
+  object: Str,
+  leader: Str,
+  frame: Int,
+) {
+  require every link in kept { links.has(link) }
+  claim if moves_with(kept, object, leader, frame) { moves_with(links, object, leader, frame) }
+  prove every distance: Distance {
+    if follows(kept, object, leader, frame, distance.count) {
+      moves_with(links, object, leader, frame)
+    }
+  } by {
+    chain_was_there(links, kept, object, leader, frame, distance.count)
+  }
+}
+
 // This is why a withdrawal needs no check.
 pub proof fn removing_is_sound(links: [Attachment], kept: [Attachment]) {
   require is_sound(links), every link in kept { links.has(link) }
@@ -301,11 +319,7 @@ pub proof fn harmless_has_no_conflict(links: [Attachment], new: Attachment) {
   }
 
   removing_is_sound(links + [new], links)
-  prove every frame: Frame, distance: Distance {
-    if follows(links, new.parent, new.child, frame, distance.count) {
-      moves_with(links + [new], new.parent, new.child, frame)
-    }
-  } by {
-    chain_was_there(links + [new], links, new.parent, new.child, frame, distance.count)
+  prove every frame: Frame { not closes_circle(links, new, frame) } by {
+    movement_was_there(links + [new], links, new.parent, new.child, frame)
   }
 }

@@ -1,9 +1,13 @@
 // What the spec's words mean, one frame at a time. Only claims use these, and they call no code.
-part lemmas
+part lemmas, change_lemmas
 
-import ./frames { Frame }
+import ./frames { Frame, Frames }
 import ./names { Name }
 import ./rigs { Attachment }
+
+pub spec fn includes(ranges: [Frames], frame: Int) -> Bool {
+  any range in ranges { range.first <= frame <= range.last }
+}
 
 pub spec fn is_active(link: Attachment, frame: Int) -> Bool {
   link.frames.first <= frame <= link.frames.last
@@ -77,4 +81,30 @@ pub spec fn is_sound(links: [Attachment]) -> Bool {
 // Whether the attachment is a new one, and there'd be no circle or double hold with it.
 pub spec fn is_harmless(links: [Attachment], new: Attachment) -> Bool {
   not links.has(new) and is_sound(links + [new])
+}
+
+// Whether the object follows the same objects on the frame, in the same order, before and after.
+pub spec fn has_same_chain(
+  before: [Attachment],
+  after: [Attachment],
+  object: Str,
+  frame: Int,
+) -> Bool {
+  every leader: Name, distance: Distance {
+    follows(before, object, leader, frame, distance.count)
+      == follows(after, object, leader, frame, distance.count)
+  }
+}
+
+// Whether revising an object over the ranges reaches all whose chain differs, and nothing else.
+pub spec fn reaches_what_differs(
+  before: [Attachment],
+  after: [Attachment],
+  revised: Str,
+  ranges: [Frames],
+) -> Bool {
+  every object: Name, frame: Frame {
+    has_same_chain(before, after, object, frame)
+      != (includes(ranges, frame) and moves_with(after, object, revised, frame))
+  }
 }

@@ -5,7 +5,7 @@
 // follow the cup later. So a plan orders steps, and an object may have steps in several stages.
 import json { Json }
 import ./frames { Frame, Frames }
-import ./meaning { Distance, follows, is_active, is_sound, moves_with }
+import ./meaning { Distance, follows, includes, is_active, is_sound, moves_with }
 import ./names { Name }
 import ./rigs { Attachment, Rig }
 
@@ -13,10 +13,6 @@ pub data Step is Json { object: Name, frames: Frames }
 
 // Steps that only depend on earlier stages, in order of object and then of frame.
 pub type Stage = List<Step>
-
-spec fn includes(ranges: [Frames], frame: Int) -> Bool {
-  any range in ranges { range.first <= frame <= range.last }
-}
 
 spec fn recomputes(steps: [Step], object: Str, frame: Int) -> Bool {
   any step in steps {
@@ -69,6 +65,29 @@ pub fn stages(rig: Rig, revised: Name, ranges: [Frames]) -> List<Stage> {
   }
 
   done
+}
+
+// What the pipeline relies on: a change's plan has an object on a frame just if its chain differs
+// there. `history.save` requires this of the change, and the rig may be loaded in any order.
+pub proof fn has_what_differs(
+  before: [Attachment],
+  after: [Attachment],
+  rig: Rig,
+  revised: Name,
+  ranges: [Frames],
+) {
+  require meaning.reaches_what_differs(before, after, revised, ranges)
+  require every link in after { rig.attachments.has(link) }
+  require every link in rig.attachments { after.has(link) }
+  claim every object: Name, frame: Frame {
+    if stages(rig, revised, ranges) returns plan {
+      (any stage in plan { recomputes(stage, object, frame) })
+        != meaning.has_same_chain(before, after, object, frame)
+    }
+  } by {
+    meaning.movement_was_there(after, rig.attachments, object, revised, frame)
+    meaning.movement_was_there(rig.attachments, after, object, revised, frame)
+  }
 }
 
 spec fn has_parent_in(steps: [Step], links: [Attachment], object: Str, frame: Int) -> Bool {
