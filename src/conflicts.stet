@@ -2,7 +2,7 @@
 import json { Json }
 import ./drivers
 import ./frames { Frame, Frames }
-import ./meaning { closes_circle, holds_twice, is_sound }
+import ./meaning { closes_circle, holds_twice, is_active, is_path, is_sound }
 import ./rigs { Attachment, Rig }
 
 pub type Reason = already_attached | circle
@@ -15,6 +15,25 @@ pub data Refusal { reason: Reason, conflicts: List<Conflict> }
 
 spec fn reports(conflicts: [Conflict], frame: Int) -> Bool {
   any conflict in conflicts { conflict.frames.first <= frame <= conflict.frames.last }
+}
+
+// Whether the conflict names the child's other attachment, which is active on all of its frames.
+spec fn names_holder(conflict: Conflict, links: [Attachment], new: Attachment) -> Bool {
+  any link in links {
+    conflict.attachment_ids == [link.id]
+      and link.child == new.child
+      and link.frames.first <= conflict.frames.first
+      and conflict.frames.last <= link.frames.last
+  }
+}
+
+// Whether the conflict names the rest of the circle, from the new parent round to the child.
+spec fn names_circle(conflict: Conflict, links: [Attachment], new: Attachment) -> Bool {
+  every frame: Frame {
+    if conflict.frames.first <= frame <= conflict.frames.last {
+      is_path(links, conflict.attachment_ids, new.parent, new.child, frame)
+    }
+  }
 }
 
 pub fn refusal(rig: Rig, new: Attachment) -> Refusal? {
@@ -34,6 +53,16 @@ pub fn refusal(rig: Rig, new: Attachment) -> Refusal? {
     }
   }
 
+  // The attachments that it blames are the ones in the way.
+  claim if result is some(refused) {
+    every conflict in refused.conflicts {
+      match refused.reason {
+        :already_attached => names_holder(conflict, rig.attachments, new)
+        :circle => names_circle(conflict, rig.attachments, new)
+      }
+    }
+  }
+
   taken = double_holds(rig, new)
   if not taken.is_empty() {
     return Refusal { reason: :already_attached, conflicts: taken }
@@ -47,6 +76,8 @@ fn double_holds(rig: Rig, new: Attachment) -> List<Conflict> {
   claim every frame: Frame {
     reports(result, frame) == holds_twice(rig.attachments, new, frame)
   }
+
+  claim every conflict in result { names_holder(conflict, rig.attachments, new) }
 
   own = rig.with_child(new.child)
   var found = List<Conflict>()
@@ -68,6 +99,8 @@ fn circles(rig: Rig, new: Attachment) -> List<Conflict> {
       reports(result, frame) == closes_circle(rig.attachments, new, frame)
     }
   }
+
+  claim every conflict in result { names_circle(conflict, rig.attachments, new) }
 
   stretches = drivers.timeline(rig, new.parent, new.frames)
   prove every stretch in stretches, frame: Frame {

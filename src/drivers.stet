@@ -1,7 +1,7 @@
 // Follows attachments upward, to find what ultimately drives an object.
 import json { Json }
 import ./frames { Frame, Frames }
-import ./meaning { follows, is_active, ultimately_drives }
+import ./meaning { follows, is_active, is_named, is_path, ultimately_drives }
 import ./names { Name }
 import ./rigs { Attachment, Rig }
 
@@ -11,7 +11,10 @@ pub data Stretch is Json { frames: Frames, driver: Name, through: List<Int> }
 
 pub spec fn names_driver(stretch: Stretch, links: [Attachment], object: Str) -> Bool {
   every frame: Frame {
-    if stretch.frames.has(frame) { ultimately_drives(links, stretch.driver, object, frame) }
+    if stretch.frames.has(frame) {
+      ultimately_drives(links, stretch.driver, object, frame)
+        and is_path(links, stretch.through, object, stretch.driver, frame)
+    }
   }
 }
 
@@ -24,9 +27,13 @@ pub fn timeline(rig: Rig, object: Name, frames: Frames) -> List<Stretch> {
 
   claim every stretch in result { names_driver(stretch, rig.attachments, object) }
 
+  // They're in order, and no frame is in two.
+  claim every at in 1..result.size { result[at].frames.first == result[at - 1].frames.last + 1 }
+
   var stretches = List<Stretch>(), rest = frames
   loop {
     invariant frames.first <= rest.first and rest.last == frames.last
+    invariant if stretches.last() is some(previous) { rest.first == previous.frames.last + 1 }
     invariant every frame: Frame {
       (frames.first <= frame < rest.first) == any stretch in stretches { stretch.frames.has(frame) }
     }
@@ -49,6 +56,10 @@ fn first_stretch(rig: Rig, object: Name, frames: Frames) -> Stretch {
     invariant lasting.first == frames.first and lasting.last <= frames.last
     invariant every frame: Frame {
       if lasting.has(frame) { meaning.moves_with(rig.attachments, object, driver, frame) }
+    }
+
+    invariant every frame: Frame {
+      if lasting.has(frame) { is_path(rig.attachments, through, object, driver, frame) }
     }
 
     own = rig.with_child(driver)
@@ -92,6 +103,12 @@ pub fn on_frame(rig: Rig, frame: Frame) -> List<Driven> {
   claim every each in result {
     ultimately_drives(rig.attachments, each.driver, each.object, frame)
   }
+
+  claim every object: Name {
+    (any each in result { each.object == object }) == is_named(rig.attachments, object)
+  }
+
+  claim result.all_distinct(each => each.object)
 
   rig.objects().map(object => {
     Driven { object, driver: first_stretch(rig, object, Frames(frame, frame)).driver }

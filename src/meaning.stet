@@ -31,6 +31,24 @@ pub spec fn follows(
   }
 }
 
+// Whether these are the ids of active attachments that lead, in order, from the object to the
+// leader.
+pub spec fn is_path(links: [Attachment], ids: [Int], object: Str, leader: Str, frame: Int) -> Bool {
+  decreases ids.size
+
+  id = ids.last() else return object == leader
+  any link in links {
+    link.id == id
+      and link.parent == leader
+      and is_active(link, frame)
+      and is_path(links, ids[..ids.size - 1], object, link.child, frame)
+  }
+}
+
+pub spec fn is_named(links: [Attachment], object: Str) -> Bool {
+  any link in links { link.child == object or link.parent == object }
+}
+
 // A number of attachments, with no upper limit.
 pub spec data Distance { count: Int }
 

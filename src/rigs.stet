@@ -3,6 +3,7 @@ import json { Json }
 import sql { Row }
 import server/row_ids
 import ./frames { Frame, Frames }
+import ./meaning { is_named }
 import ./names { Name }
 
 // The child follows the parent over these frames, as a cup follows a hand.
@@ -62,8 +63,13 @@ pub fn Rig.with_parent(self, parent: Name) -> [Attachment] {
 
 // Each object that an attachment names, in order of name.
 pub fn Rig.objects(self) -> List<Name> {
+  claim every object: Name { result.has(object) == is_named(@attachments, object) }
+  claim result.all_distinct(object => object)
+
   var named = Set<Name>()
-  for link in @attachments {
+  for at, link in @attachments {
+    invariant every object: Name { named.has(object) == is_named(@attachments[..at], object) }
+
     named.add(link.child)
     named.add(link.parent)
   }
