@@ -37,6 +37,9 @@ spec fn names_circle(conflict: Conflict, links: [Attachment], new: Attachment) -
 }
 
 pub fn refusal(rig: Rig, new: Attachment) -> Refusal? {
+  claim terminates
+  claim never panics except [rigs.give_up]
+
   // What's accepted never leaves a circle or a double hold anywhere in the rig.
   claim if is_sound(rig.attachments) and result is none { is_sound(rig.attachments + [new]) } by {
     meaning.adding_is_sound(rig.attachments, new)

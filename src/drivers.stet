@@ -1,7 +1,7 @@
 // Follows attachments upward, to find what ultimately drives an object.
 import json { Json }
 import ./frames { Frame, Frames }
-import ./meaning { follows, is_active, is_named, is_path, ultimately_drives }
+import ./meaning { follows, is_active, is_named, is_path, is_sound, ultimately_drives }
 import ./names { Name }
 import ./rigs { Attachment, Rig }
 
@@ -21,6 +21,8 @@ pub spec fn names_driver(stretch: Stretch, links: [Attachment], object: Str) -> 
 // Cuts the frames wherever the object's chain changes. The work doesn't depend on how many frames
 // there are.
 pub fn timeline(rig: Rig, object: Name, frames: Frames) -> List<Stretch> {
+  claim terminates
+  claim never panics except [rigs.give_up]
   claim every frame: Frame {
     frames.has(frame) == any stretch in result { stretch.frames.has(frame) }
   }
@@ -32,6 +34,7 @@ pub fn timeline(rig: Rig, object: Name, frames: Frames) -> List<Stretch> {
 
   var stretches = List<Stretch>(), rest = frames
   loop {
+    decreases frames.last - rest.first
     invariant frames.first <= rest.first and rest.last == frames.last
     invariant if stretches.last() is some(previous) { rest.first == previous.frames.last + 1 }
     invariant every frame: Frame {
@@ -53,6 +56,9 @@ fn first_stretch(rig: Rig, object: Name, frames: Frames) -> Stretch {
 
   var driver = copy object, through = List<Int>(), lasting = frames
   loop {
+    decreases rig.attachments.size - through.size
+    invariant through.size <= rig.attachments.size
+    invariant follows(rig.attachments, object, driver, frames.first, through.size)
     invariant lasting.first == frames.first and lasting.last <= frames.last
     invariant every frame: Frame {
       if lasting.has(frame) { meaning.moves_with(rig.attachments, object, driver, frame) }
@@ -66,7 +72,23 @@ fn first_stretch(rig: Rig, object: Name, frames: Frames) -> Stretch {
     link = own.first_where(each => each.frames.has(frames.first))
       else return Stretch { frames: until_attached(own, lasting), driver, through }
 
-    if through.size == rig.attachments.size { panic("a saved rig has no circle") }
+    proof meaning.chains_join(
+      rig.attachments,
+      object,
+      driver,
+      link.parent,
+      frames.first,
+      through.size,
+      1,
+    )
+    if through.size == rig.attachments.size {
+      proof if is_sound(rig.attachments) {
+        meaning.chain_is_short(rig.attachments, object, link.parent, frames.first, through.size + 1)
+      }
+
+      rigs.give_up(rig)
+    }
+
     through.push(link.id)
     lasting = Frames(frames.first, min(lasting.last, link.frames.last))
     prove every frame: Frame {
@@ -100,6 +122,8 @@ pub data Driven is Json { object: Name, driver: Name }
 
 // The driver of each object that the rig names, in order of name.
 pub fn on_frame(rig: Rig, frame: Frame) -> List<Driven> {
+  claim terminates
+  claim never panics except [rigs.give_up]
   claim every each in result {
     ultimately_drives(rig.attachments, each.driver, each.object, frame)
   }

@@ -323,3 +323,62 @@ pub proof fn harmless_has_no_conflict(links: [Attachment], new: Attachment) {
     movement_was_there(links + [new], links, new.parent, new.child, frame)
   }
 }
+
+// A chain that never meets an attachment's child has no need of that attachment.
+proof fn chain_does_without(
+  links: [Attachment],
+  unused: Attachment,
+  object: Str,
+  leader: Str,
+  frame: Int,
+  distance: Int,
+) {
+  require follows(links, object, leader, frame, distance)
+  require not moves_with(links, object, unused.child, frame)
+  claim follows(links.filter(each => each != unused), object, leader, frame, distance)
+  decreases distance
+
+  moves_with_itself(links, object, frame)
+  if distance > 0 {
+    prove every link in links {
+      if link.child == object
+          and is_active(link, frame)
+          and follows(links, link.parent, leader, frame, distance - 1) {
+        follows(links.filter(each => each != unused), link.parent, leader, frame, distance - 1)
+      }
+    } by {
+      moves_with_parent(links, object, link, frame)
+      if moves_with(links, link.parent, unused.child, frame) {
+        movement_passes_down(links, object, link.parent, unused.child, frame)
+      }
+
+      chain_does_without(links, unused, link.parent, leader, frame, distance - 1)
+    }
+  }
+}
+
+// With no circle, a chain uses each attachment at most once.
+pub proof fn chain_is_short(
+  links: [Attachment],
+  object: Str,
+  leader: Str,
+  frame: Frame,
+  distance: Int,
+) {
+  require is_sound(links), follows(links, object, leader, frame, distance)
+  claim distance <= links.size
+  decreases distance
+
+  if distance > 0 {
+    prove every link in links {
+      if is_active(link, frame) and follows(links, link.parent, leader, frame, distance - 1) {
+        distance <= links.size
+      }
+    } by {
+      others = links.filter(each => each != link)
+      removing_is_sound(links, others)
+      chain_does_without(links, link, link.parent, leader, frame, distance - 1)
+      chain_is_short(others, link.parent, leader, frame, distance - 1)
+    }
+  }
+}

@@ -31,6 +31,9 @@ spec fn is_stage(steps: [Step], rig: Rig, revised: Str, ranges: [Frames], distan
 // Stage n has whatever follows the revised object through n attachments, on the frames that it
 // does.
 pub fn stages(rig: Rig, revised: Name, ranges: [Frames]) -> List<Stage> {
+  claim terminates
+  claim never panics except [rigs.give_up]
+
   // The plan has all that the revision reaches, and nothing else.
   claim every object: Name, frame: Frame {
     (any stage in result { recomputes(stage, object, frame) })
@@ -54,11 +57,27 @@ pub fn stages(rig: Rig, revised: Name, ranges: [Frames]) -> List<Stage> {
   var done = List<Stage>()
   var stage = merged(ranges.map(frames => Step { object: revised, frames }))
   while not stage.is_empty() {
+    decreases rig.attachments.size + 1 - done.size
+
     // A stage's position is its distance from the revised object, which is what orders the plan.
     invariant every at in 0..done.size { is_stage(done[at], rig, revised, ranges, at) }
     invariant is_stage(stage, rig, revised, ranges, done.size)
 
-    if done.size > rig.attachments.size { panic("a saved rig has no circle") }
+    if done.size > rig.attachments.size {
+      prove recomputes(stage, stage[0].object, stage[0].frames.first)
+      proof if is_sound(rig.attachments) {
+        meaning.chain_is_short(
+          rig.attachments,
+          stage[0].object,
+          revised,
+          stage[0].frames.first,
+          done.size,
+        )
+      }
+
+      rigs.give_up(rig)
+    }
+
     next = merged(followers(rig, stage))
     done.push(stage)
     stage = next

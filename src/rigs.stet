@@ -3,7 +3,7 @@ import json { Json }
 import sql { Row }
 import server/row_ids
 import ./frames { Frame, Frames }
-import ./meaning { is_named }
+import ./meaning { is_named, is_sound }
 import ./names { Name }
 
 // The child follows the parent over these frames, as a cup follows a hand.
@@ -75,4 +75,12 @@ pub fn Rig.objects(self) -> List<Name> {
   }
 
   named.keys().sorted()
+}
+
+// Stops a search that's going round a circle, which only a write straight into the database can
+// leave. Each caller proves that it never gives up on a sound rig.
+pub fn give_up(rig: Rig) -> never {
+  proved require not is_sound(rig.attachments)
+
+  panic("a saved rig has no circle")
 }
