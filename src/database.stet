@@ -1,5 +1,6 @@
 // The tables.
 import server/db
+import server/db_rules
 import server/idempotency_sql
 
 pub type Migrations {}
@@ -65,6 +66,21 @@ pub Migrations is db.Schema {
             shot_id with =, child with =, int4range(first_frame, last_frame, '[]') with &&
           ) where (until is null));
         create unique index current_attachment on attachment (shot_id, id) where until is null
+        """,
+    ),
+
+    // A plan is worked out from these rows each time it's asked for, so they're never rewritten.
+    db_rules.on_update("revision_is_final", "revision", "false"),
+    db_rules.on_delete("revision_is_kept", "revision", "false"),
+    db_rules.on_delete("attachment_is_kept", "attachment", "false"),
+    db_rules.on_update(
+      "attachment_is_only_retired",
+      "attachment",
+      """
+        old.until is null
+        and (new.shot_id, new.id, new.since) = (old.shot_id, old.id, old.since)
+        and (new.child, new.parent, new.author_id) = (old.child, old.parent, old.author_id)
+        and (new.first_frame, new.last_frame) = (old.first_frame, old.last_frame)
         """,
     ),
   ]

@@ -3,6 +3,7 @@ import concurrency_check
 import error
 import json { Json }
 import keys { FakeKeys }
+import sql
 import tasks
 import server/access_test { Customer }
 import server/db { Schema }
@@ -245,6 +246,39 @@ test "a revision's plan stays the same after later changes and a restart" {
     expect pipeline.get("{shot}/revisions/3").body == revised.body
     expect stages_in(pipeline.get("{shot}/revisions/2")) == ["hand 40-80", "cup 40-50"]
     expect pipeline.get("{shot}/revisions/5").status() == 404
+  })
+}
+
+test "the database refuses to rewrite history, whoever asks" {
+  with_server(() => {
+    (ann, shot) = (add_account("ann"), add_shot())
+    _ = publish(ann, shot, "cup", "hand", Frames(1, 9))
+    _ = retime(ann, shot, 1, Frames(1, 5))
+    _ = revise(ann, shot, "hand", [Frames(1, 9)])
+    plans = [1, 2, 3].map(number => ann.get("{shot}/revisions/{number}").body)
+
+    // No constraint stands in the way of these, and that would give a 4xx.
+    rewrites: List<sql.Statement> = [
+      "update revision set object = 'hat' where number = 3",
+      "delete from revision where number = 3",
+      "delete from attachment where since = 2",
+      "update attachment set until = 3 where since = 1",
+      "update attachment set id = 7 where since = 2",
+      "update attachment set since = 3 where since = 2",
+      "update attachment set child = 'hat' where since = 2",
+      "update attachment set parent = 'tray' where since = 2",
+      "update attachment set first_frame = 2 where since = 2",
+      "update attachment set last_frame = 6 where since = 2",
+      "update attachment set author_id = 1 where since = 2",
+    ]
+
+    with db.Pool = db.new_pool(), db.Db = test_db.of_scene() {
+      for rewrite in rewrites {
+        expect db.execute(rewrite) fails error.Error { status: 500, .. }
+      }
+    }
+
+    expect [1, 2, 3].map(number => ann.get("{shot}/revisions/{number}").body) == plans
   })
 }
 
