@@ -3,6 +3,7 @@ import concurrency_check
 import error
 import json { Json }
 import keys { FakeKeys }
+import sim
 import sql
 import tasks
 import server/access_test { Customer }
@@ -166,6 +167,26 @@ test "the database refuses a double hold, whoever writes it" {
         ..,
       }
     }
+  })
+}
+
+test "a circle that's written straight into the database fails a search, and can be withdrawn" {
+  sim.allow_panics(2)  // Each of the two searches gives up, which ends just its request.
+  with_server(() => {
+    shot = add_shot()
+    _ = publish(admin(), shot, "cup", "hand", Frames(1, 9))
+    _ = revise(admin(), shot, "hand", [Frames(1, 9)])
+    with db.Pool = db.new_pool(), db.Db = test_db.of_scene() {
+      _ = db.execute("""
+        insert into attachment (shot_id, id, since, child, parent, first_frame, last_frame, author_id)
+        values (1, 2, 2, 'hand', 'cup', 9, 20, 1)
+        """)
+    }
+
+    expect admin().get("{shot}/frames/9").status() == 500
+    expect admin().get("{shot}/revisions/2").status() == 500
+    expect admin().delete("{shot}/attachments/2").status() == 204
+    expect admin().get("{shot}/frames/9").text_at("objects.0.driver") == "hand"
   })
 }
 
@@ -455,6 +476,35 @@ test "every answer in a shot's history agrees with the model" (wishes: Wishes, a
     scene.compare_everything(edit expected)
     other.compare_everything(edit expected_other)
   })
+}
+
+// ## Faults
+
+test "whatever fails, a retried retiming and withdrawal are each saved once, and whole" {
+  set_time_limit(3m)
+  with_server(() => {
+    scene = set_scene()
+    var expected = ModelShot {}
+    scene.compare(edit expected, :ann, wish_for(:cup, :hand, 0, 5))
+    scene.compare(edit expected, :ann, wish_for(:hand, :arm, 3, 9))
+
+    (first, second) = (scene.with_key("a"), scene.with_key("b"))
+    simulate(() => {
+      if first.call(:ann, :retime(1, Frames(2, 8))).end is :status(200) {
+        _ = second.call(:ann, :withdraw(2))
+      }
+    })
+
+    first.compare(edit expected, :ann, :retime(1, Frames(2, 8)))
+    second.compare(edit expected, :ann, :withdraw(2))
+    for question in [Request.list_attachments, :feed(0), :plan(3), :plan(4)] {
+      scene.compare(edit expected, :bo, question)
+    }
+  })
+}
+
+fn Scene.with_key(self, key: Str) -> Scene {
+  Scene { ..self, clients: @clients.map(client => client.with_header("idempotency-key", key)) }
 }
 
 // ## Races
