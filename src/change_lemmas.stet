@@ -53,7 +53,6 @@ proof fn unreached_chain_is_kept(
 
   moves_with_itself(after, object, frame)
   if distance > 0 {
-    prove has_same_parent(before, after, object, frame)
     prove every link in after {
       if link.child == object and is_active(link, frame) {
         follows(before, link.parent, leader, frame, distance - 1)
@@ -76,18 +75,6 @@ proof fn unreached_chain_is_kept(
         distance - 1,
       )
     }
-
-    prove every link in before {
-      if link.child == object and is_active(link, frame) {
-        has_parent(after, object, link.parent, frame)
-      }
-    }
-
-    prove every link in after {
-      if link.child == object and is_active(link, frame) {
-        has_parent(before, object, link.parent, frame)
-      }
-    }
   }
 }
 
@@ -109,7 +96,6 @@ proof fn reached_chain_differs(
       and held.first_where(each => each.child == child and is_active(each, frame)) is some(link) {
     further = Distance { count: distance.count + 1 }
     chains_join(held, object, child, link.parent, frame, distance.count, 1)
-    prove follows(loose, object, link.parent, frame, further.count)
     chains_never_fork(loose, object, child, link.parent, frame, distance.count, further.count)
   }
 }

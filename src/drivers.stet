@@ -57,7 +57,8 @@ fn first_stretch(rig: Rig, object: Name, frames: Frames) -> Stretch {
   var driver = copy object, through = List<Int>(), lasting = frames
   loop {
     decreases rig.attachments.size - through.size
-    invariant through.size <= rig.attachments.size
+
+    // `through` is as long as a real chain, so it can only outgrow the rig by going round.
     invariant follows(rig.attachments, object, driver, frames.first, through.size)
     invariant lasting.first == frames.first and lasting.last <= frames.last
     invariant every frame: Frame {

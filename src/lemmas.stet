@@ -318,7 +318,6 @@ pub proof fn harmless_has_no_conflict(links: [Attachment], new: Attachment) {
     not holds_twice(links, new, frame) and not closes_circle(links, new, frame)
   }
 
-  removing_is_sound(links + [new], links)
   prove every frame: Frame { not closes_circle(links, new, frame) } by {
     movement_was_there(links + [new], links, new.parent, new.child, frame)
   }

@@ -64,7 +64,6 @@ pub fn stages(rig: Rig, revised: Name, ranges: [Frames]) -> List<Stage> {
     invariant is_stage(stage, rig, revised, ranges, done.size)
 
     if done.size > rig.attachments.size {
-      prove recomputes(stage, stage[0].object, stage[0].frames.first)
       proof if is_sound(rig.attachments) {
         meaning.chain_is_short(
           rig.attachments,
