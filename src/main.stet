@@ -18,7 +18,10 @@ import ./refusals
 import ./revisions
 import ./shots
 
-// Only these functions write to the database. Attachments are written by `history.save` alone.
+// Attachments are written by one function, which has the rules about them.
+claim never uses access.attachments_to_change except [history.save]
+
+// Only these functions write to the database.
 claim never uses Db.write except [
   accounts.add_account,
   accounts.replace_token,
