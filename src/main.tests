@@ -75,6 +75,22 @@ test "only staff hand out tokens, and a new token ends the last one" {
   })
 }
 
+test "someone whose token is ended during their request can't give themselves a new one" {
+  with_server(() => {
+    sam = add_account("sam", :staff).with_slow_body(2s)
+    (held, ended) = tasks.all(
+      () => sam.post("/accounts/2/token", "\{        }"),
+      () => {
+        wait(1s)
+        admin().post("/accounts/2/token", "")
+      },
+    )
+
+    expect ended.status() == 201 and held.status() == 401
+    expect with_token("sam", ended.text_at("token")).get("/shots").status() == 200
+  })
+}
+
 test "an animator adds a shot once, and the pipeline can only look" {
   with_server(() => {
     (ann, pipeline) = (add_account("ann"), add_account("pat", :pipeline))
