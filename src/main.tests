@@ -402,6 +402,31 @@ test "no route lets the pipeline write, or an animator manage accounts" {
   access_test.run(with_server, set_up_crew, [:shared("/shots/*")])
 }
 
+// This finds each route by itself too.
+test "no route serves a token that's ended while the request is arriving" {
+  with_server(() => {
+    _ = publish(admin(), add_shot(), "cup", "hand", Frames(1, 9))
+    sam = admin().post("/accounts", `{"name":"sam","role":"staff"}`).int_at("id")
+    var served = List<Text>()
+    for (method, pattern) in scenarios.served_routes() {
+      if pattern == "/healthz" { continue }
+      token = admin().post("/accounts/{sam}/token", "").text_at("token")
+      path = scenarios.fill_in_path(pattern, ["1"])[0]
+      (held, _) = tasks.all(
+        () => with_token("sam", token).with_slow_body(2s).call(method, path, "\{        }"),
+        () => {
+          wait(1s)
+          admin().post("/accounts/{sam}/token", "")
+        },
+      )
+
+      if held.status() != 401 { served.push("{method} {pattern}: {held.status()}") }
+    }
+
+    expect served == []
+  })
+}
+
 // ## The whole server against the model
 
 // A real shot, and a client for each Person.
