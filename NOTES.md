@@ -13,6 +13,7 @@
 4. An object is always recomputed after whatever drives it on that frame.
 5. A plan has every object and frame that the revision reaches, and none that it can't reach.
 6. The pipeline never misses a change, and a plan that it has read never changes.
+7. Once my token has been ended, it can't be used, even by a request that was still arriving or waiting its turn.
 
 ## Other rules
 - Frames are whole numbers within a billion of zero. A shot has no range of its own, so a pre-roll or a longer cut needs no change.
@@ -20,6 +21,7 @@
 - Objects aren't registered. Any name is an object, and one that's attached to nothing is its own driver.
 - Names are compared exactly, so "Cup" isn't "cup". They have 1 to 200 bytes, with no ASCII control characters and no space at either end.
 - An attachment is accepted or refused whole. If it overlaps another of the same child's, even to the same parent, it's refused as `already_attached`, and circles aren't looked for.
+- If my token is ended just after a movement of mine is saved, I get 409 `already_done` in place of its plan.
 - A plan begins with the revised object itself, and uses the attachments as that revision left them.
 - A retiming's revision lists the frames that are gained and those that are lost as separate ranges, even if they touch. Its plan joins them.
 - A refusal makes no revision, and nor does retiming an attachment to the frames that it has.

@@ -9,5 +9,8 @@ limits src/main.stet
   only src/access may use server/tables
   nobody may use db.unchecked
 
+  // The library's own callers don't notice a token that's ended during a request.
+  nobody may use http.SignedIn.admit, http.Staff.admit, verbs.HasRole.admit
+
   // A shot's history has one way in, so the rules there cover every route.
   only src/history may use src/access.attachments_to_change, src/access.revisions_to_add

@@ -1,11 +1,13 @@
 // Who is calling, and which rows they may reach. A statement takes each table from one of these
 // functions. Everyone who is signed in may read every shot, and writing takes a role.
 
+import error
 import json { Json }
 import keys
 import sql { Row }
 import server/auth
-import server/http { Staff }
+import server/db { Tx }
+import server/http
 import server/row_ids { Id }
 import server/tables
 import server/verbs
@@ -17,53 +19,69 @@ pub type Role = pipeline | animator | staff
 pub Role is Json
 pub Role is Row
 
-const animator_rank = 1
-expect animator_rank == Int(Role.animator)
-
-// An animator, or one of the staff.
-pub type Animator = verbs.HasRole<Text, animator_rank>
-
-pub fn account_id(animator: Animator) -> Int {
-  animator.caller.id.to_int() else panic("sign_in names each caller by their account's id")
-}
-
-pub fn may_change_work_of(animator: Animator, author_id: Int) -> Bool {
-  account_id(animator) == author_id or animator.caller.role == Int(Role.staff)
-}
+// Whose token a request came with. The admin's is a setting, and every other is stored as its hash.
+pub type Bearer { account_id: Int, token_hash: [u8; 32]? }
 
 // The first migration adds this account, which is staff.
-const admin_id: Str = "1"
+const admin_id = 1
 
 data TokenOwner is Row { id: Int, role: Role }
 
-// The admin's token is a setting. Every other is stored, as its hash.
-pub fn sign_in(request: http.SignInRequest, admin_token: keys.Key) -> auth.SignIn<Text> {
+pub fn sign_in(request: http.SignInRequest, admin_token: keys.Key) -> auth.SignIn<Bearer> {
   proof = auth.verify_key("ADMIN_TOKEN", request.bearer(), admin_token) catch e {
     return auth.key_unavailable(e)
   }
 
   if proof is not none {
-    return auth.by_proof_lookup(proof, _ => :found(copy admin_id, Int(Role.staff)))
+    admin = Bearer { account_id: admin_id, token_hash: none }
+    return auth.by_proof_lookup_with_id(proof, _ => :found(admin, Int(Role.staff)), id_of)
   }
 
-  auth.by_hash(request.bearer(), hash => {
-    owner = Accounts.whole().find_by_token<TokenOwner>("token_hash", hash) else return :unknown
-    :found("{owner.id}", Int(owner.role))
-  })
+  auth.by_hash_with_id(request.bearer(), find_bearer, id_of)
+}
+
+fn find_bearer(take hash: [u8; 32]) -> auth.LookupResult<Bearer> {
+  owner = Accounts.whole().find_by_token<TokenOwner>("token_hash", hash) else return :unknown
+  :found(Bearer { account_id: owner.id, token_hash: hash }, Int(owner.role))
+}
+
+fn id_of(bearer: Bearer) -> Text { "{bearer.account_id}" }
+
+// A caller who has at least this rank, and whose token still stands.
+pub check Admitted<least> { pub account_id: Int, rank: Int }
+
+// Each takes in the roles above it too.
+pub type Reader = Admitted<0>
+pub type Animator = Admitted<1>
+pub type Staff = Admitted<2>
+expect Role.all == [:pipeline, :animator, :staff]
+
+pub Admitted<least> is verbs.Caller<Bearer> {
+  role = least
+  checks = ["token"]
+
+  // `sign_in` ran when the headers arrived, and a client can hold the body back. So the token is
+  // looked up again in the request's own transaction.
+  fn admit(take by: http.SignedIn<Bearer>, _given: (), edit tx: Tx) -> Admitted<least> {
+    if by.id.token_hash is some(hash)
+        and tx.one<Int>("select id from {Accounts.rows()} where token_hash = {hash}") is none {
+      fail error.new(401, "sign in to do this")
+    }
+
+    Admitted { account_id: by.id.account_id, rank: by.role }
+  }
+}
+
+pub fn may_change_work_of(animator: Animator, author_id: Int) -> Bool {
+  animator.account_id == author_id or animator.rank == Int(Role.staff)
 }
 
 // ## Tables
 
 pub type Accounts {}
+Accounts is tables.Shared { name = "account" }
 
-Accounts is tables.OfMember {
-  name = "account"
-  member_column = "id"
-}
-
-pub fn accounts_for_staff(staff: Staff<Text>) -> sql.Writable<Accounts, sql.Everyone> {
-  Accounts.whole().for_staff(staff)
-}
+pub fn accounts_for_staff(_: Staff) -> sql.Writable<Accounts, sql.Everyone> { Accounts.rows() }
 
 pub type Shots {}
 Shots is tables.Shared { name = "shot" }

@@ -2,9 +2,9 @@
 import error
 import json { Json }
 import server/db { Tx }
-import server/http { Created, SignedIn }
+import server/http { Created }
 import server/verbs { Verbs }
-import ./access { Animator }
+import ./access { Animator, Bearer, Reader }
 import ./changes
 import ./frames { Frames }
 import ./history { Locked }
@@ -12,7 +12,7 @@ import ./names { Name }
 import ./rigs { Attachment }
 import ./shots
 
-pub fn add_routes(edit router: http.Router<Text>) {
+pub fn add_routes(edit router: http.Router<Bearer>) {
   router.query("GET /shots/:shot_id/attachments", list_attachments)
   router.change("POST /shots/:shot_id/attachments", publish)
   router.change("PUT /shots/:shot_id/attachments/:id/frames", retime)
@@ -21,7 +21,7 @@ pub fn add_routes(edit router: http.Router<Text>) {
 
 data Listing is Json { revision: Int, items: List<Attachment> }
 
-fn list_attachments(_: SignedIn<Text>, edit tx: Tx, shot_id: Int) -> Listing {
+fn list_attachments(_: Reader, edit tx: Tx, shot_id: Int) -> Listing {
   revision = shots.find(edit tx, shot_id).last_revision
   Listing { revision, items: shots.current_attachments(edit tx, shot_id) }
 }
@@ -36,7 +36,7 @@ fn publish(
 ) -> Created<Attachment> {
   NewAttachment { child, parent, frames } = new
   shot = history.lock(edit tx, animator, shot_id)
-  author_id = access.account_id(animator)
+  author_id = animator.account_id
   link = Attachment { id: shot.next_revision, child, parent, frames, author_id }
   history.save(edit tx, animator, shot, changes.publish(shot.attachments, link))
   Created(link)

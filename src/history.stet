@@ -70,6 +70,6 @@ fn record(edit tx: Tx, animator: Animator, shot_id: Int, number: Int, change: Ch
   tx.execute("""
     insert into {access.revisions_to_add(animator)} (shot_id, number, cause, object, ranges, author_id)
     values ({shot_id}, {number}, {change.cause}, {change.object}, {AsText(change.ranges)},
-      {access.account_id(animator)})
+      {animator.account_id})
     """)
 }

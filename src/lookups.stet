@@ -2,14 +2,15 @@
 import error
 import json { Json }
 import server/db { Tx }
-import server/http { SignedIn }
+import server/http
 import server/verbs { Verbs }
+import ./access { Bearer, Reader }
 import ./drivers { Driven, Stretch }
 import ./frames { Frame, Frames }
 import ./names { Name }
 import ./shots
 
-pub fn add_routes(edit router: http.Router<Text>) {
+pub fn add_routes(edit router: http.Router<Bearer>) {
   router.query("GET /shots/:shot_id/drivers", show_timeline)
   router.query("GET /shots/:shot_id/frames/:frame", show_frame)
 }
@@ -18,7 +19,7 @@ pub fn add_routes(edit router: http.Router<Text>) {
 data Wanted is http.Query { object: Name, first: Frame, last: Frame }
 data Timeline is Json { revision: Int, stretches: List<Stretch> }
 
-fn show_timeline(_: SignedIn<Text>, edit tx: Tx, shot_id: Int, wanted: Wanted) -> Timeline {
+fn show_timeline(_: Reader, edit tx: Tx, shot_id: Int, wanted: Wanted) -> Timeline {
   if wanted.last < wanted.first {
     fail error.bad_request("The frames can't end before they begin.")
   }
@@ -31,7 +32,7 @@ fn show_timeline(_: SignedIn<Text>, edit tx: Tx, shot_id: Int, wanted: Wanted) -
 
 data FrameView is Json { revision: Int, objects: List<Driven> }
 
-fn show_frame(_: SignedIn<Text>, edit tx: Tx, shot_id: Int, frame: Frame) -> FrameView {
+fn show_frame(_: Reader, edit tx: Tx, shot_id: Int, frame: Frame) -> FrameView {
   revision = shots.find(edit tx, shot_id).last_revision
   FrameView { revision, objects: drivers.on_frame(shots.current_rig(edit tx, shot_id), frame) }
 }

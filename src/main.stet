@@ -8,7 +8,7 @@ import system
 import server/config
 import server/db { Db }
 import server/http
-import ./access { Role }
+import ./access { Bearer }
 import ./accounts
 import ./attachments
 import ./database
@@ -34,7 +34,7 @@ claim never uses Db.write except [
 // The longest plan that a shot can have takes about 2 s and 300 MB, which is past the usual limits.
 const rig_limits = http.Options { cpu: 10s, memory: 512 << 20 }
 
-fn add_routes(edit router: http.Router<Text>) {
+fn add_routes(edit router: http.Router<Bearer>) {
   accounts.add_routes(edit router)
   shots.add_routes(edit router)
   router.with(rig_limits, group => {
@@ -56,7 +56,7 @@ fn main() {
     fail config.invalid("ADMIN_TOKEN", "it's under 16 bytes, so it could be guessed")
   }
 
-  http_config = http.Config { max_body: 65_536, staff_role: Int(Role.staff) }
+  http_config = http.Config { max_body: 65_536 }
 
   // Check the settings first, since a migration can't be undone.
   http_config.validate(host)

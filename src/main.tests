@@ -12,6 +12,7 @@ import server/scenarios {
   Reply, TestClient, anonymous, as_user, becomes_true, day, kill, start, wait,
 }
 import server/test_db
+import ./access { Role }
 import ./drivers { Driven, Stretch }
 import ./frames { Frame, Frames }
 import ./model { Prop, SmallFrame, Wish }

@@ -3,9 +3,9 @@ import error
 import json { AsText, Json }
 import sql { Row }
 import server/db { Tx }
-import server/http { Created, SignedIn }
+import server/http { Created }
 import server/verbs { Verbs }
-import ./access { Animator }
+import ./access { Animator, Bearer, Reader }
 import ./changes { Cause }
 import ./frames { Frames }
 import ./history
@@ -13,7 +13,7 @@ import ./names { Name }
 import ./plans { Stage }
 import ./shots
 
-pub fn add_routes(edit router: http.Router<Text>) {
+pub fn add_routes(edit router: http.Router<Bearer>) {
   router.query("GET /shots/:shot_id/revisions", list_revisions)
   router.query("GET /shots/:shot_id/revisions/:number", show_plan)
   router.change_then("POST /shots/:shot_id/revisions", revise, show_revised)
@@ -32,7 +32,7 @@ type PageSize = Int where 1 <= it <= 100
 data Unseen is http.Query { after: Int = 0, limit: PageSize = 100 }
 data Feed is Json { items: List<Revision>, last_revision: Int }
 
-fn list_revisions(_: SignedIn<Text>, edit tx: Tx, shot_id: Int, unseen: Unseen) -> Feed {
+fn list_revisions(_: Reader, edit tx: Tx, shot_id: Int, unseen: Unseen) -> Feed {
   shot = shots.find(edit tx, shot_id)
   items = tx.all<Revision>("""
     select * from {access.revisions(shot_id)}
@@ -57,13 +57,17 @@ fn revise(
 }
 
 // This runs after the commit, so a long plan doesn't hold up the shot's other animators.
-fn show_revised(animator: Animator, edit tx: Tx, key: RevisionKey) -> Created<Plan>? {
-  Created(show_plan(animator.caller, edit tx, key.shot_id, key.number))
+fn show_revised(_: Animator, edit tx: Tx, key: RevisionKey) -> Created<Plan>? {
+  Created(find_plan(edit tx, key.shot_id, key.number))
 }
 
 data Plan is Json { revision: Revision, stages: List<Stage> }
 
-fn show_plan(_: SignedIn<Text>, edit tx: Tx, shot_id: Int, number: Int) -> Plan {
+fn show_plan(_: Reader, edit tx: Tx, shot_id: Int, number: Int) -> Plan {
+  find_plan(edit tx, shot_id, number)
+}
+
+fn find_plan(edit tx: Tx, shot_id: Int, number: Int) -> Plan {
   revision = error.found(
     tx.one<Revision>("select * from {access.revisions(shot_id)} where number = {number}")
   )

@@ -3,16 +3,16 @@ import error
 import json { Json }
 import sql { Row }
 import server/db { Page, Tx }
-import server/http { Created, SignedIn }
+import server/http { Created }
 import server/owned
 import server/row_ids { Id }
 import server/verbs { Verbs }
-import ./access { Animator, Shots }
+import ./access { Animator, Bearer, Reader, Shots }
 import ./names { Name }
 import ./rigs { Attachment, Rig }
 
-pub fn add_routes(edit router: http.Router<Text>) {
-  router.read("GET /shots", list_shots)
+pub fn add_routes(edit router: http.Router<Bearer>) {
+  router.query("GET /shots", list_shots)
   router.change("POST /shots", add_shot)
 }
 
@@ -34,8 +34,8 @@ pub fn rig_at(edit tx: Tx, id: Int, revision: Int) -> Rig {
     """))
 }
 
-fn list_shots(_: SignedIn<Text>, paging: owned.Wanted<100>) -> Page<Shot> {
-  db.page<Shot>(access.shots(), "id", paging.page())
+fn list_shots(_: Reader, edit tx: Tx, paging: owned.Wanted<100>) -> Page<Shot> {
+  tx.page<Shot>(access.shots(), "id", paging.page())
 }
 
 data NewShot is Json { name: Name }

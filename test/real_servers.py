@@ -14,12 +14,12 @@ TOKEN = "the-admin-token-for-this-script"
 PORTS = [int(os.environ["PORT"]), int(os.environ["PORT"]) + 1]
 
 
-def call(method, path, body=None, copy=0):
+def call(method, path, body=None, copy=0, token=TOKEN):
     request = urllib.request.Request(
         f"http://127.0.0.1:{PORTS[copy]}{path}",
         method=method,
         data=None if body is None else json.dumps(body).encode(),
-        headers={"authorization": f"Bearer {TOKEN}", "content-type": "application/json"},
+        headers={"authorization": f"Bearer {token}", "content-type": "application/json"},
     )
     try:
         with urllib.request.urlopen(request, timeout=60) as reply:
@@ -156,6 +156,38 @@ def follow_while_animators_work(animators=8):
         assert expect(200, "GET", f"{shot}/revisions/{plan['revision']['number']}") == plan
 
 
+def end_a_token_while_it_writes(writers=24):
+    """Changes are queued for the shot when their token is ended, and none may be saved afterward."""
+    shot = add_shot("dismissed")
+    account = expect(201, "POST", "/accounts", {"name": "ann", "role": "animator"})["id"]
+    token = expect(201, "POST", f"/accounts/{account}/token")["token"]
+
+    def last_revision():
+        return expect(200, "GET", f"{shot}/revisions?limit=1")["last_revision"]
+
+    def revise_until_refused(i):
+        """Returns how many revisions it was told were saved."""
+        body = {"object": "cup", "ranges": [frames(1, 9)]}
+        for saved in range(1000):
+            status, reply = call("POST", f"{shot}/revisions", body, i % 2, token)
+            if status == 401:
+                return saved
+            if status != 201:
+                # The token ended between saving this revision and showing its plan.
+                assert (status, reply["code"]) == (409, "already_done"), reply
+                return saved + 1
+        raise AssertionError("the token was never refused")
+
+    with ThreadPoolExecutor(writers) as pool:
+        work = [pool.submit(revise_until_refused, i) for i in range(writers)]
+        while last_revision() < 2 * writers and not any(each.done() for each in work):
+            time.sleep(0.01)
+        expect(201, "POST", f"/accounts/{account}/token")
+        when_ended = last_revision()
+
+    assert sum(each.result() for each in work) == last_revision() == when_ended >= 2 * writers
+
+
 def fill_a_shot(half=500):
     """A long chain hangs from a hook that's picked up many times, which makes the longest plan."""
     shot = add_shot("full")
@@ -200,6 +232,7 @@ try:
     for turn in range(5):
         race_round_a_ring(f"ring {turn}")
     follow_while_animators_work()
+    end_a_token_while_it_writes()
     fill_a_shot()
 finally:
     for server in servers:
