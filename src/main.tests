@@ -92,6 +92,13 @@ test "someone whose token is ended during their request can't give themselves a 
   })
 }
 
+test "the admin isn't issued a token, since that wouldn't end ADMIN_TOKEN" {
+  with_server(() => {
+    refused = admin().post("/accounts/1/token", "")
+    expect refused.status() == 409 and refused.text_at("code") == "token_is_a_setting"
+  })
+}
+
 test "an animator adds a shot once, and the pipeline can only look" {
   with_server(() => {
     (ann, pipeline) = (add_account("ann"), add_account("pat", :pipeline))
