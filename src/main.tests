@@ -99,6 +99,19 @@ test "the admin isn't issued a token, since that wouldn't end ADMIN_TOKEN" {
   })
 }
 
+test "every account has just one working token, which is the last that it was given" {
+  with_server(() => {
+    holders = [admin()] + Role.all.map(role => add_account(role.name, role))
+    for at, holder in holders {
+      reply = admin().post("/accounts/{at + 1}/token", "")
+      var given: List<TestClient> = [holder]
+      if reply.status() == 201 { given.push(with_token("new", reply.text_at("token"))) }
+      working = given.filter(client => client.get("/shots").status() == 200)
+      expect working.size == 1 and working.last() == given.last()
+    }
+  })
+}
+
 test "an animator adds a shot once, and the pipeline can only look" {
   with_server(() => {
     (ann, pipeline) = (add_account("ann"), add_account("pat", :pipeline))
