@@ -99,6 +99,20 @@ test "the admin isn't issued a token, since that wouldn't end ADMIN_TOKEN" {
   })
 }
 
+test "an upgrade ends a token that was stored for the admin, and nobody else's" {
+  older = database.Migrations.steps[..10]
+  inserts: [Sql] = [
+    "update account set token_hash = sha256('stored for the admin')",
+    "insert into account (name, role, token_hash) values ('ann', 'staff', sha256('stored for ann'))",
+  ]
+
+  test_db.run(main, older, inserts: inserts, () => {
+    expect with_token("old admin", "stored for the admin").get("/shots").status() == 401
+    expect with_token("ann", "stored for ann").get("/shots").status() == 200
+    expect admin().get("/shots").status() == 200
+  })
+}
+
 test "every account has just one working token, which is the last that it was given" {
   with_server(() => {
     holders = [admin()] + Role.all.map(role => add_account(role.name, role))
