@@ -189,7 +189,7 @@ def end_a_token_while_it_writes(writers=24):
 
 
 def fill_a_shot(half=500):
-    """A long chain hangs from a hook that's picked up many times, which makes the longest plan."""
+    """A long chain hangs from a hook that's picked up many times, which makes every reply long."""
     shot = add_shot("full")
     end = 2 * half
 
@@ -222,6 +222,25 @@ def fill_a_shot(half=500):
     assert expect(200, "GET", f"{shot}/revisions/{plan['revision']['number']}") == plan
 
 
+def ask_for_the_longest_plan(depth=549):
+    """The movement's own 100 ranges cut each object's frames further, to 303,000 steps and 139 MB."""
+    shot = add_shot("longest")
+    crane = "crane".ljust(200, '"')
+    chain = [str(i).ljust(200, '"') for i in range(depth + 1)]
+    start, end = -10**9, -10**9 + 5000
+    cuts = [frames(start + 2 * i, start + 2 * i) for i in range(1000 - depth + 99)]
+    last_lift = cuts[-100]["first"]
+
+    for i in range(depth):
+        expect(201, "POST", f"{shot}/attachments", link(chain[i + 1], chain[i], start, end))
+    for lift in cuts[:-100] + [frames(last_lift, end)]:
+        expect(201, "POST", f"{shot}/attachments", link(chain[0], crane, **lift))
+
+    ranges = [frames(start, last_lift)] + cuts[-99:]
+    plan = expect(201, "POST", f"{shot}/revisions", {"object": crane, "ranges": ranges})
+    assert plan["stages"][1:] == [[{"object": name, "frames": cut} for cut in cuts] for name in chain]
+
+
 servers = [
     subprocess.Popen([os.environ["PROGRAM"]], env={**os.environ, "PORT": str(port), "ADMIN_TOKEN": TOKEN})
     for port in PORTS
@@ -234,6 +253,7 @@ try:
     follow_while_animators_work()
     end_a_token_while_it_writes()
     fill_a_shot()
+    ask_for_the_longest_plan()
 finally:
     for server in servers:
         server.terminate()
