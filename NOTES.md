@@ -4,7 +4,9 @@
 - **Can an object follow two things on one frame,** as with a box that's blended between two hands? The spec speaks of what "ultimately drives each object", so we assume one driver, and refuse the second attachment.
 - **How does the pipeline want to be told?** We assume that it polls each shot's numbered revisions. The service calls nobody.
 - **Are any shots private?** We assume one studio, where everyone with a token sees every shot.
-- **Are 1,000 attachments in a shot enough?** A crowd might need more. The quota is there because the longest plan grows with its square, and is sent in one reply.
+- **Are 1,000 attachments in a shot enough?** A crowd might need more. The quota is there because the longest plan grows with its square, and is sent in one reply. At 1,000 that's up to 139 MB, so a server with 1 GB of memory refuses most of those who ask for such a plan at the same time.
+- **Does anything else write to the database?** We assume not. A program that did could change old plans without warning, or leave a circle whose plans fail for good. Database rules against the first halved the rate of writes.
+- **Should accounts be listed?** The spec has no accounts, so no route shows them. An animator who's refused only learns the other author's id, and the staff need SQL to find any accounts that someone added before they left.
 
 ## What must always hold
 1. Nothing ever follows itself round a circle on any frame, even if two of us publish at the same moment.
