@@ -1,12 +1,7 @@
 # Notes
 
 ## Open questions
-- **Can an object follow two things on one frame,** as with a box that's blended between two hands? The spec speaks of what "ultimately drives each object", so we assume one driver, and refuse the second attachment.
-- **How does the pipeline want to be told?** We assume that it polls each shot's numbered revisions. The service calls nobody.
-- **Are any shots private?** We assume one studio, where everyone with a token sees every shot.
-- **Are 1,000 attachments in a shot enough?** A crowd might need more. The quota is there because the longest plan grows with its square, and is sent in one reply. At 1,000 that's up to 139 MB, so a server with 1 GB of memory refuses most of those who ask for such a plan at the same time.
-- **Does anything else write to the database?** We assume not. A program that did could change old plans without warning, or leave a circle whose plans fail for good. Database rules against the first halved the rate of writes.
-- **Should accounts be listed?** The spec has no accounts, so no route shows them. An animator who's refused only learns the other author's id, and the staff need SQL to find any accounts that someone added before they left.
+None.
 
 ## What must always hold
 1. Nothing ever follows itself round a circle on any frame, even if two of us publish at the same moment.
@@ -16,8 +11,14 @@
 5. A plan has every object and frame that the revision reaches, and none that it can't reach.
 6. The pipeline never misses a change, and a plan that it has read never changes.
 7. Once my token has been ended, it can't be used, even by a request that was still arriving or waiting its turn.
+8. Every token that works belongs to an account in the staff's list, and the list never names the wrong account as having added it or issued its token, even if two of the staff issue one at the same moment.
+9. Looking up an account or listing them never shows a token or its hash, and only the staff learn more of an account than its id and name.
 
 ## Other rules
+- An object follows at most one thing on a frame. There's no blending.
+- The pipeline polls, and the service calls nobody.
+- No shot is private. Everyone with a token sees every shot.
+- Nothing but this program writes to the database.
 - Frames are whole numbers within a billion of zero. A shot has no range of its own, so a pre-roll or a longer cut needs no change.
 - An attachment only affects the frames on which it's active. Where a cup rests after it's let go counts as its own movement, so a revision of the hand doesn't reach those frames.
 - Objects aren't registered. Any name is an object, and one that's attached to nothing is its own driver.
@@ -28,5 +29,10 @@
 - A retiming's revision lists the frames that are gained and those that are lost as separate ranges, even if they touch. Its plan joins them.
 - A refusal makes no revision, and nor does retiming an attachment to the frames that it has.
 - An attachment's id is the number of the revision that published it. It keeps its id and its author when it's retimed.
-- A shot holds up to 1,000 attachments at a time, and a revised movement has 1 to 100 ranges, in any order.
+- A shot holds up to 1,000 attachments at a time. A server that's short of memory may refuse some of the longest plans.
+- A revised movement has 1 to 100 ranges, in any order.
 - Shots and their histories are never deleted.
+- Accounts' names needn't be unique, and an account is shown whether or not it has a token.
+- Who added an account never changes. A refused request for a token doesn't change who issued the present one.
+- An account or a token that was made by a build from before the list has nobody named for it.
+- Ending someone's token doesn't end those that they issued.
