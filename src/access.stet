@@ -11,6 +11,7 @@ import server/http
 import server/row_ids { Id }
 import server/tables
 import server/verbs
+import ./names { Name }
 
 // ## Callers
 
@@ -82,6 +83,11 @@ pub type Accounts {}
 Accounts is tables.Shared { name = "account" }
 
 pub fn accounts_for_staff(_: Staff) -> sql.Writable<Accounts, sql.Everyone> { Accounts.rows() }
+
+// All that anyone but the staff may learn of an account.
+pub data NamedAccount is Json, Row { id: Int, name: Name }
+
+pub fn account_names() -> sql.Rows<NamedAccount> { "select id, name from {Accounts.rows()}" }
 
 pub type Shots {}
 Shots is tables.Shared { name = "shot" }

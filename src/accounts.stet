@@ -1,4 +1,4 @@
-// Staff add accounts, and hand out their tokens.
+// Staff add accounts, and hand out their tokens. Anyone who's signed in may look up a name.
 import error
 import json { Json }
 import sql { Row }
@@ -7,14 +7,19 @@ import server/db { Tx }
 import server/http { Created }
 import server/row
 import server/verbs { Verbs }
-import ./access { Bearer, Role, Staff }
+import ./access { Bearer, NamedAccount, Reader, Role, Staff }
 import ./names { Name }
 
 pub fn add_routes(edit router: http.Router<Bearer>) {
+  router.query("GET /accounts/:id", show_account)
   router.change("POST /accounts", add_account)
 
   // A token is never stored, so a retry can't be sent the same one. It gets a new one.
   router.change("POST /accounts/:id/token", replace_token, key: :ignored)
+}
+
+fn show_account(_: Reader, edit tx: Tx, id: Int) -> NamedAccount {
+  error.found(tx.find<NamedAccount>(access.account_names(), id))
 }
 
 data NewAccount is Json { name: Name, role: Role }

@@ -126,6 +126,23 @@ test "every account has just one working token, which is the last that it was gi
   })
 }
 
+test "anyone who's signed in learns an account's id and name, and nothing more" {
+  with_server(() => {
+    _ = admin().post("/accounts", `{"name":"ann","role":"staff"}`)  // This ann has no token.
+    readers = [add_account("ann"), add_account("pat", :pipeline), add_account("sam", :staff)]
+    for reader in readers {
+      expect reader.get("/accounts/1").body == `{"id":1,"name":"admin"}`
+      expect reader.get("/accounts/2").body == `{"id":2,"name":"ann"}`
+      expect reader.get("/accounts/3").body == `{"id":3,"name":"ann"}`
+      for unknown in ["99", "0", "-1", "9223372036854775807", "9223372036854775808", "ann"] {
+        expect reader.get("/accounts/{unknown}").status() == 404
+      }
+    }
+
+    for id in [3, 99] { expect anonymous().get("/accounts/{id}").status() == 401 }
+  })
+}
+
 test "an animator adds a shot once, and the pipeline can only look" {
   with_server(() => {
     (ann, pipeline) = (add_account("ann"), add_account("pat", :pipeline))
@@ -427,14 +444,14 @@ fn set_up_crew(name: Str) -> Customer {
     people: [animator, pipeline],
     refused: [(pipeline, "POST PUT DELETE /*")],
     staff: [admin()],
-    staff_only: ["/accounts/*"],
+    staff_only: ["/accounts/* except /accounts/:id", "POST PUT PATCH DELETE /accounts/*"],
   }
 }
 
 // This finds each route by itself, so it covers those that are added later.
 test "no route lets the pipeline write, or an animator manage accounts" {
   set_time_limit(5m)
-  access_test.run(with_server, set_up_crew, [:shared("/shots/*")])
+  access_test.run(with_server, set_up_crew, [:shared("/shots/*"), :shared("GET /accounts/:id")])
 }
 
 // This finds each route by itself too.
