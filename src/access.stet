@@ -80,7 +80,11 @@ pub fn may_change_work_of(animator: Animator, author_id: Int) -> Bool {
 // ## Tables
 
 pub type Accounts {}
-Accounts is tables.Shared { name = "account" }
+
+Accounts is tables.Shared {
+  name = "account"
+  fixed = ["added_by"]
+}
 
 pub fn accounts_for_staff(_: Staff) -> sql.Writable<Accounts, sql.Everyone> { Accounts.rows() }
 
@@ -88,6 +92,27 @@ pub fn accounts_for_staff(_: Staff) -> sql.Writable<Accounts, sql.Everyone> { Ac
 pub data NamedAccount is Json, Row { id: Int, name: Name }
 
 pub fn account_names() -> sql.Rows<NamedAccount> { "select id, name from {Accounts.rows()}" }
+
+pub data ListedAccount is Row {
+  id: Int,
+  name: Name,
+  role: Role,
+  added_by: Int?,
+  has_token: Bool,
+  token_issued_by: Int?,
+}
+
+pub ListedAccount is Json { writes_null = true }
+
+// An issuer is only named for the token that they issued, and not for one that has replaced it.
+pub fn account_list(_: Staff) -> sql.Rows<ListedAccount> {
+  """
+    select id, name, role, added_by,
+      id = {admin_id} or token_hash is not null as has_token,
+      case when issued_hash = token_hash then issued_by end as token_issued_by
+    from {Accounts.rows()}
+    """
+}
 
 pub type Shots {}
 Shots is tables.Shared { name = "shot" }

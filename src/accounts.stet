@@ -1,21 +1,27 @@
-// Staff add accounts, and hand out their tokens. Anyone who's signed in may look up a name.
+// Staff add and list accounts, and hand out tokens. Anyone who's signed in may look up a name.
 import error
 import json { Json }
 import sql { Row }
 import server/auth
-import server/db { Tx }
+import server/db { Page, Tx }
 import server/http { Created }
+import server/owned
 import server/row
 import server/verbs { Verbs }
-import ./access { Bearer, NamedAccount, Reader, Role, Staff }
+import ./access { Bearer, ListedAccount, NamedAccount, Reader, Role, Staff }
 import ./names { Name }
 
 pub fn add_routes(edit router: http.Router<Bearer>) {
+  router.query("GET /accounts", list_accounts)
   router.query("GET /accounts/:id", show_account)
   router.change("POST /accounts", add_account)
 
   // A token is never stored, so a retry can't be sent the same one. It gets a new one.
   router.change("POST /accounts/:id/token", replace_token, key: :ignored)
+}
+
+fn list_accounts(staff: Staff, edit tx: Tx, paging: owned.Wanted<100>) -> Page<ListedAccount> {
+  tx.page<ListedAccount>(access.account_list(staff), "id", paging.page())
 }
 
 fn show_account(_: Reader, edit tx: Tx, id: Int) -> NamedAccount {
@@ -27,8 +33,8 @@ data Added is Json, Row { id: Int }
 
 fn add_account(staff: Staff, edit tx: Tx, new: NewAccount) -> Created<Added> {
   Created(row.required(tx.execute_one<Added>("""
-    insert into {access.accounts_for_staff(staff)} (name, role) values ({new.name}, {new.role})
-    returning *
+    insert into {access.accounts_for_staff(staff)} (name, role, added_by)
+    values ({new.name}, {new.role}, {staff.account_id}) returning id
     """)))
 }
 
@@ -42,8 +48,11 @@ fn replace_token(staff: Staff, edit tx: Tx, id: Int) -> http.Response {
   }
 
   token = auth.new_token()
-  tx.must_change(
-    "update {access.accounts_for_staff(staff)} set token_hash = {token.hash} where id = {id}"
-  )
+  tx.must_change("""
+    update {access.accounts_for_staff(staff)}
+    set token_hash = {token.hash}, issued_hash = {token.hash}, issued_by = {staff.account_id}
+    where id = {id}
+    """)
+
   http.json_with_token(201, "token", token)
 }

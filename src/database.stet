@@ -93,5 +93,13 @@ pub Migrations is db.Schema {
           add constraint admin_has_no_stored_token check (id <> 1 or token_hash is null)
         """,
     ).ignorable(),
+
+    // An older build replaces `token_hash` and leaves the rest, so `issued_hash` says which token
+    // `issued_by` is about. There are no foreign keys, since those would lock the caller's row, and
+    // their writes could then hold off the ending of their token. Accounts are never deleted.
+    db.step(
+      "record_who_let_them_in",
+      "alter table account add added_by bigint, add issued_by bigint, add issued_hash bytea",
+    ).ignorable(),
   ]
 }

@@ -21,6 +21,9 @@ import ./shots
 // Attachments are written by one function, which has the rules about them.
 claim never uses access.attachments_to_change except [history.save]
 
+// Other routes read accounts from rows that don't have a token's hash.
+claim never uses access.accounts_for_staff except [accounts.add_account, accounts.replace_token]
+
 // Only these functions write to the database.
 claim never uses Db.write except [
   accounts.add_account,

@@ -35,10 +35,17 @@ fn with_token(name: Str, token: Str) -> TestClient {
 
 fn admin() -> TestClient { with_token("admin", admin_token) }
 
+fn post_account(by: TestClient, name: Str, role: Role) -> Reply {
+  by.post("/accounts", json.object().text("name", name).text("role", role.name).finish())
+}
+
+// Returns a client who has the account's new token.
+fn issue_token(by: TestClient, id: Int, name: Str) -> TestClient {
+  with_token(name, by.post("/accounts/{id}/token", "").text_at("token"))
+}
+
 fn add_account(name: Str, role: Role = :animator) -> TestClient {
-  body = json.object().text("name", name).text("role", role.name).finish()
-  id = admin().post("/accounts", body).int_at("id")
-  with_token(name, admin().post("/accounts/{id}/token", "").text_at("token"))
+  issue_token(admin(), post_account(admin(), name, role).int_at("id"), name)
 }
 
 // Returns the shot's path.
@@ -151,6 +158,127 @@ test "an animator adds a shot once, and the pipeline can only look" {
     expect pipeline.post("/shots", `{"name":"stairs"}`).status() == 403
     expect pipeline.get("/shots").int_at("items.size") == 1
     expect pipeline.get("/shots").text_at("items.0.name") == "balcony"
+  })
+}
+
+// ## The staff's list of accounts
+
+// An account's item, exactly as it's sent.
+fn item_of(id: Int) -> Text { admin().get("/accounts").json_at("items.{id - 1}") }
+
+test "the list shows who let each account in, before and after one of the staff leaves" {
+  with_server(() => {
+    expect admin().get("/accounts").json_at("items")
+      == `[{"id":1,"name":"admin","role":"staff","added_by":null,"has_token":true,"token_issued_by":null}]`
+
+    expect post_account(admin(), "sam", :staff).body == `{"id":2}`
+    expect item_of(2)
+      == `{"id":2,"name":"sam","role":"staff","added_by":1,"has_token":false,"token_issued_by":null}`
+    sam = issue_token(admin(), 2, "sam")
+    expect item_of(2).ends_with(`"added_by":1,"has_token":true,"token_issued_by":1}`)
+
+    ann = issue_token(sam, post_account(sam, "ann", :animator).int_at("id"), "ann")
+    pat = issue_token(sam, post_account(sam, "pat", :pipeline).int_at("id"), "pat")
+    expect item_of(3)
+      == `{"id":3,"name":"ann","role":"animator","added_by":2,"has_token":true,"token_issued_by":2}`
+    expect item_of(4)
+      == `{"id":4,"name":"pat","role":"pipeline","added_by":2,"has_token":true,"token_issued_by":2}`
+    for reader in [ann, pat, sam] {
+      expect reader.get("/accounts/3").body == `{"id":3,"name":"ann"}`
+      expect reader.get("/accounts/99").status() == 404
+    }
+
+    expect [ann, pat, sam].map(client => client.get("/accounts").status()) == [403, 403, 200]
+
+    first_spare = issue_token(sam, post_account(sam, "spare", :staff).int_at("id"), "spare")
+    spare = issue_token(first_spare, 5, "spare")
+    expect item_of(5).ends_with(`"added_by":2,"has_token":true,"token_issued_by":5}`)
+
+    // Sam leaves.
+    for id in [2, 5] {
+      expect admin().post("/accounts/{id}/token", "").status() == 201
+    }
+
+    for outsider in [sam, first_spare, spare, anonymous()] {
+      for path in ["/accounts", "/accounts/3"] { expect outsider.get(path).status() == 401 }
+    }
+
+    expect item_of(2).ends_with(`"added_by":1,"has_token":true,"token_issued_by":1}`)
+    expect item_of(5).ends_with(`"added_by":2,"has_token":true,"token_issued_by":1}`)
+    expect item_of(3).ends_with(`"added_by":2,"has_token":true,"token_issued_by":2}`)
+    expect ann.get("/shots").status() == 200
+
+    before = admin().get("/accounts").body
+    expect ann.post("/accounts/4/token", "").status() == 403
+    refused = admin().post("/accounts/1/token", "")
+    expect refused.status() == 409 and refused.text_at("code") == "token_is_a_setting"
+    expect admin().get("/accounts").body == before
+  })
+}
+
+data Numbered is Json { id: Int }
+data NumberedPage is Json { items: List<Numbered>, next: Text? }
+
+// The ids on each page, from the first to the last.
+fn pages_of(path: Str, query: Str) -> List<List<Int>> {
+  var pages = List<List<Int>>(), after = ""
+  loop {
+    page = decoded<NumberedPage>(admin().get("{path}?{query}{after}"), 200)
+    pages.push(page.items.map(item => item.id))
+    after = "&after={page.next else return pages}"
+  }
+}
+
+test "accounts are paged just as shots are" {
+  (count, query, sizes) = each(
+    (5, "limit=2", "[2, 2, 1]"),
+    (4, "limit=2", "[2, 2]"),
+    (101, "limit=100", "[100, 1]"),
+    (101, "", "[100, 1]"),
+  )
+
+  with_server(() => {
+    for _ in 1..count { _ = post_account(admin(), "ann", :animator) }
+    for number in 0..count { _ = add_shot("shot {number}") }
+    _ = issue_token(admin(), 2, "ann")  // An update moves a row in the table, but not in the list.
+
+    pages = pages_of("/accounts", query)
+    expect "{pages.map(ids => ids.size)}" == sizes and pages == pages_of("/shots", query)
+    expect pages.flat_map(ids => ids) == List.filled_by(count, at => at + 1)
+    for bad in ["limit=0", "limit=101", "after=nonsense"] {
+      refused = admin().get("/accounts?{bad}")
+      expect refused.status() == 400 and refused.body == admin().get("/shots?{bad}").body
+    }
+  })
+}
+
+test "accounts and tokens from before the list still work, and name nobody" {
+  older = database.Migrations.steps[..11]
+  inserts: [Sql] = [
+    "insert into account (name, role, token_hash) values ('ann', 'animator', sha256('stored for ann'))",
+    "insert into account (name, role) values ('bo', 'staff')",
+  ]
+
+  test_db.run(main, older, inserts: inserts, () => {
+    expect with_token("ann", "stored for ann").get("/shots").status() == 200
+    expect item_of(2)
+      == `{"id":2,"name":"ann","role":"animator","added_by":null,"has_token":true,"token_issued_by":null}`
+    expect item_of(3).ends_with(`"added_by":null,"has_token":false,"token_issued_by":null}`)
+
+    _ = issue_token(admin(), 2, "ann")
+    expect item_of(2).ends_with(`"added_by":null,"has_token":true,"token_issued_by":1}`)
+  })
+}
+
+test "a token from an older copy that's still running isn't put down to the last one's issuer" {
+  with_server(() => {
+    _ = add_account("ann")
+    with db.Pool = db.new_pool(), db.Db = test_db.of_scene() {
+      _ = db.execute("update account set token_hash = sha256('from an older copy') where id = 2")
+    }
+
+    expect with_token("ann", "from an older copy").get("/shots").status() == 200
+    expect item_of(2).ends_with(`"added_by":1,"has_token":true,"token_issued_by":null}`)
   })
 }
 
