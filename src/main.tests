@@ -817,3 +817,136 @@ test "three animators and the pipeline agree with some order of their requests" 
     }))
   })
 }
+
+// ## The staff's list against who really did what
+
+data Listed {
+  id: Int,
+  name: Text,
+  role: Role,
+  added_by: Int?,
+  has_token: Bool,
+  token_issued_by: Int?,
+}
+
+Listed is Json { writes_null = true }
+
+data HeldToken { client: TestClient, account_id: Int, is_ended: Bool = false }
+
+// What the list should be, and every token that was ever handed out.
+data Studio { accounts: List<Listed>, tokens: List<HeldToken> }
+
+// Picks a token or an account, by counting round those that there are.
+type Pick = Int where 0 <= it < 12
+type AccountAction = add(Role) | issue(Pick)
+type AccountActions = List<(Pick, AccountAction)> where it.size <= 16
+
+fn Studio.act(edit self, caller: HeldToken, action: AccountAction) {
+  is_staff = @accounts[caller.account_id - 1].role == :staff
+  refusal: Int? = if caller.is_ended { 401 } else if not is_staff { 403 } else { none }
+  expect caller.client.get("/accounts").status() == (refusal else 200)
+
+  unused_id = @accounts.size + 1
+  match action {
+    :add(role) => {
+      expect post_account(caller.client, "ann", role).status() == (refusal else 201)
+      if refusal is not none { return }
+      @accounts.push(Listed {
+        id: unused_id,
+        name: "ann",
+        role,
+        added_by: caller.account_id,
+        has_token: false,
+        token_issued_by: none,
+      })
+    }
+    :issue(pick) => {
+      id = 1 + pick % unused_id
+      status = refusal else if id == 1 { 409 } else if id == unused_id { 404 } else { 201 }
+      reply = caller.client.post("/accounts/{id}/token", "")
+      expect reply.status() == status
+      if status != 201 { return }
+      for edit held in @tokens {
+        if held.account_id == id { held.is_ended = true }
+      }
+
+      @tokens.push(HeldToken { client: with_token("ann", reply.text_at("token")), account_id: id })
+      @accounts[id - 1].has_token = true
+      @accounts[id - 1].token_issued_by = caller.account_id
+    }
+  }
+}
+
+test "whoever adds accounts and issues tokens, the list says just that" (actions: AccountActions) {
+  with_server(() => {
+    first = Listed {
+      id: 1,
+      name: "admin",
+      role: :staff,
+      added_by: none,
+      has_token: true,
+      token_issued_by: none,
+    }
+
+    var studio = Studio {
+      accounts: [first],
+      tokens: [HeldToken { client: admin(), account_id: 1 }],
+    }
+
+    two_staff: AccountActions = [
+      (0, :add(:staff)),
+      (0, :issue(1)),
+      (1, :add(:staff)),
+      (1, :issue(2)),
+    ]
+    for (pick, action) in two_staff + actions {
+      studio.act(studio.tokens[pick % studio.tokens.size], action)
+      expect admin().get("/accounts").json_at("items") == json.encode(studio.accounts)
+    }
+
+    for held in studio.tokens {
+      expect held.client.get("/shots").status() == if held.is_ended { 401 } else { 200 }
+    }
+  })
+}
+
+fn has_working_token(reply: Reply) -> Bool {
+  reply.end is :status(201)
+    and with_token("holder", reply.text_at("token")).get("/shots").status() == 200
+}
+
+test "when two of the staff issue a token at once, the list names the one whose token works" {
+  with_server(() => {
+    staff = [add_account("sam", :staff), add_account("sue", :staff)]
+    _ = add_account("ann")
+    simulate(only: [], () => {
+      replies = tasks.map(staff, client => client.post("/accounts/4/token", ""))
+      expect replies.all(reply => reply.status() == 201)
+      issuer = admin().get("/accounts").int_at("items.3.token_issued_by")
+      expect replies.map(has_working_token) == [issuer == 2, issuer == 3]
+    })
+  })
+}
+
+test "when two of the staff end each other's tokens at once, the list names just the first" {
+  with_server(() => {
+    (sam, sue) = (add_account("sam", :staff), add_account("sue", :staff))
+    simulate(only: [], () => {
+      (by_sam, by_sue) =
+        tasks.all(() => sam.post("/accounts/3/token", ""), () => sue.post("/accounts/2/token", ""))
+      list = admin().get("/accounts")
+      issuers = (list.int_at("items.1.token_issued_by"), list.int_at("items.2.token_issued_by"))
+      expect (by_sam.status(), by_sue.status(), issuers) is (201, 401, (1, 2)) | (401, 201, (3, 1))
+    })
+  })
+}
+
+test "whatever fails, a token and its issuer are replaced together or not at all" {
+  set_time_limit(3m)
+  with_server(() => {
+    (sam, ann) = (add_account("sam", :staff), add_account("ann"))
+    simulate(() => { _ = sam.post("/accounts/3/token", "") })
+    issuer = admin().get("/accounts").int_at("items.2.token_issued_by")
+    expect (ann.get("/shots").status(), issuer) is (200, 1) | (401, 2)
+  })
+}

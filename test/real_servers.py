@@ -188,6 +188,39 @@ def end_a_token_while_it_writes(writers=24):
     assert sum(each.result() for each in work) == last_revision() == when_ended >= 2 * writers
 
 
+def list_accounts():
+    items, query = [], ""
+    while True:
+        page = expect(200, "GET", f"/accounts{query}")
+        items += page["items"]
+        if "next" not in page:
+            return items
+        query = f"?after={page['next']}"
+
+
+def race_to_issue_tokens(size=12, rounds=20):
+    """The staff each add an account at once, and then all issue a token for the same one."""
+    name = '"' * 200  # This is as long as allowed, and there are enough accounts to fill pages.
+    ids = [expect(201, "POST", "/accounts", {"name": name, "role": "staff"})["id"] for _ in range(size)]
+    tokens = [expect(201, "POST", f"/accounts/{id}/token")["token"] for id in ids]
+
+    def all_post(path, body=None):
+        with ThreadPoolExecutor(size) as pool:
+            replies = list(pool.map(lambda i: call("POST", path, body, i % 2, tokens[i]), range(size)))
+        assert [status for status, _ in replies] == [201] * size, replies
+        return [reply for _, reply in replies]
+
+    for _ in range(rounds):
+        added = [reply["id"] for reply in all_post("/accounts", {"name": name, "role": "pipeline"})]
+        issued = [reply["token"] for reply in all_post(f"/accounts/{added[0]}/token")]
+        statuses = [call("GET", f"/accounts/{added[0]}", token=token)[0] for token in issued]
+        assert sorted(statuses) == [200] + [401] * (size - 1), statuses
+
+        listed = {item["id"]: item for item in list_accounts()}
+        assert [listed[id]["added_by"] for id in added] == ids
+        assert listed[added[0]]["token_issued_by"] == ids[statuses.index(200)]
+
+
 def fill_a_shot(half=500):
     """A long chain hangs from a hook that's picked up many times, which makes every reply long."""
     shot = add_shot("full")
@@ -252,6 +285,7 @@ try:
         race_round_a_ring(f"ring {turn}")
     follow_while_animators_work()
     end_a_token_while_it_writes()
+    race_to_issue_tokens()
     fill_a_shot()
     ask_for_the_longest_plan()
 finally:
