@@ -893,13 +893,15 @@ test "whoever adds accounts and issues tokens, the list says just that" (actions
       tokens: [HeldToken { client: admin(), account_id: 1 }],
     }
 
-    two_staff: AccountActions = [
+    // Every run begins with two more staff, one of whom has replaced their own token.
+    opening: AccountActions = [
       (0, :add(:staff)),
       (0, :issue(1)),
       (1, :add(:staff)),
       (1, :issue(2)),
+      (1, :issue(1)),
     ]
-    for (pick, action) in two_staff + actions {
+    for (pick, action) in opening + actions {
       studio.act(studio.tokens[pick % studio.tokens.size], action)
       expect admin().get("/accounts").json_at("items") == json.encode(studio.accounts)
     }
