@@ -1,7 +1,7 @@
 # Notes
 
 ## Open questions
-None.
+- **Should the list keep an account's earlier issuers?** It only has the present token's, as was asked. So someone who takes over a colleague's staff account can act under that id, and leaves no trace of their own once its token is replaced. README.md tells the staff to replace every token if they need to be certain.
 
 ## What must always hold
 1. Nothing ever follows itself round a circle on any frame, even if two of us publish at the same moment.
