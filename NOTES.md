@@ -1,7 +1,7 @@
 # Notes
 
 ## Open questions
-- **Should the list keep an account's earlier issuers?** It only has the present token's, as was asked. So someone who takes over a colleague's staff account can act under that id, and leaves no trace of their own once its token is replaced. README.md tells the staff to replace every token if they need to be certain.
+None.
 
 ## What must always hold
 1. Nothing ever follows itself round a circle on any frame, even if two of us publish at the same moment.
@@ -13,6 +13,9 @@
 7. Once my token has been ended, it can't be used, even by a request that was still arriving or waiting its turn.
 8. Every token that works belongs to an account in the staff's list, and the list never names the wrong account as having added it or issued its token, even if two of the staff issue one at the same moment.
 9. Looking up an account or listing them never shows a token or its hash, and only the staff learn more of an account than its id and name.
+10. An edit is saved whole or not at all, and nobody ever sees part of one, even during a crash or someone else's change.
+11. An edit never leaves a circle or two parents on a frame, and is never refused for one that it wouldn't leave.
+12. An edit's plan has exactly what it changed, each object once on a frame, after whatever now drives it. Every saved edit's plan can be fetched.
 
 ## Other rules
 - An object follows at most one thing on a frame. There's no blending.
@@ -25,14 +28,17 @@
 - Names are compared exactly, so "Cup" isn't "cup". They have 1 to 200 bytes, with no ASCII control characters and no space at either end.
 - An attachment is accepted or refused whole. If it overlaps another of the same child's, even to the same parent, it's refused as `already_attached`, and circles aren't looked for.
 - If my token is ended just after a movement of mine is saved, I get 409 `already_done` in place of its plan.
-- A plan begins with the revised object itself, and uses the attachments as that revision left them.
+- A plan uses the attachments as its revision left them. Unless that's an edit, it begins with the revised object itself.
 - A retiming's revision lists the frames that are gained and those that are lost as separate ranges, even if they touch. Its plan joins them.
-- A refusal makes no revision, and nor does retiming an attachment to the frames that it has.
-- An attachment's id is the number of the revision that published it. It keeps its id and its author when it's retimed.
+- A refusal makes no revision, and nor does retiming attachments to the frames that they have. Any other edit makes one, even if no object's parent differs.
+- An edit's reply lists each attachment that it was asked to retime, even one whose frames stay the same.
+- A dry run saves nothing, not even its `Idempotency-Key`. It's worked out afresh each time, and the real edit may use the same key.
+- A new attachment's id is the greater of its revision's number and one more than the highest id that its shot has ever had, so no id is used twice. It keeps its id and its author when it's retimed.
 - A shot holds up to 1,000 attachments at a time. A server that's short of memory may refuse some of the longest plans.
 - A revised movement has 1 to 100 ranges, in any order.
 - Shots and their histories are never deleted.
 - Accounts' names needn't be unique, and an account is shown whether or not it has a token.
+- The staff's list names only the present token's issuer, and keeps no earlier ones.
 - Who added an account never changes. A refused request for a token doesn't change who issued the present one.
 - An account or a token that was made by a build from before the list has nobody named for it.
 - Ending someone's token doesn't end those that they issued.
