@@ -41,6 +41,30 @@ pub fn Frames.joined(self, other: Frames) -> Frames? {
 expect Frames(1, 10).joined(Frames(11, 20)) == Frames(1, 20)
 expect Frames(1, 10).joined(Frames(12, 20)) is none
 
+// The frames that aren't in any of the cuts, in order.
+pub fn Frames.without(self, cuts: [Frames]) -> List<Frames> {
+  claim every frame: Frame {
+    (any part in result { part.has(frame) })
+      == (@has(frame) and not any cut in cuts { cut.has(frame) })
+  }
+
+  var parts = List<Frames>(), next: Int = @first
+  for cut in cuts.sorted_by(each => each.first) {
+    last = min(cut.first - 1, @last)
+    if next <= last { parts.push(Frames(next, last)) }
+    next = max(next, cut.last + 1)
+  }
+
+  if next <= @last { parts.push(Frames(next, @last)) }
+  parts
+}
+
+expect Frames(1, 10).without([Frames(8, 20), Frames(3, 5), Frames(4, 4)])
+  == [Frames(1, 2), Frames(6, 7)]
+
+expect Frames(1, 10).without([Frames(-5, 0), Frames(12, 20)]) == [Frames(1, 10)]
+expect Frames(1, 10).without([Frames(1, 5), Frames(6, 1_000_000_000)]) == []
+
 // The frames that are in just one of the two, in order.
 pub fn Frames.differences(self, other: Frames) -> List<Frames> {
   claim every frame: Frame {

@@ -3,6 +3,7 @@ part lemmas, change_lemmas
 
 import ./frames { Frame, Frames }
 import ./names { Name }
+import ./plans { Step }
 import ./rigs { Attachment }
 
 pub spec fn includes(ranges: [Frames], frame: Int) -> Bool {
@@ -55,6 +56,31 @@ pub spec data Distance { count: Int }
 // Whether the object is the leader, or follows it at any distance.
 pub spec fn moves_with(links: [Attachment], object: Str, leader: Str, frame: Int) -> Bool {
   any distance: Distance { follows(links, object, leader, frame, distance.count) }
+}
+
+pub spec fn recomputes(steps: [Step], object: Str, frame: Int) -> Bool {
+  any step in steps {
+    step.object == object and step.frames.first <= frame <= step.frames.last
+  }
+}
+
+// Whether `distance` attachments lead from the object up to one that the steps have on the frame.
+pub spec fn is_below(
+  links: [Attachment],
+  steps: [Step],
+  object: Str,
+  frame: Int,
+  distance: Int,
+) -> Bool {
+  any step in steps {
+    step.frames.first <= frame <= step.frames.last
+      and follows(links, object, step.object, frame, distance)
+  }
+}
+
+// Whether the steps have the object on the frame, or anything that it follows there.
+pub spec fn is_reached(links: [Attachment], steps: [Step], object: Str, frame: Int) -> Bool {
+  any distance: Distance { is_below(links, steps, object, frame, distance.count) }
 }
 
 pub spec fn is_free(links: [Attachment], object: Str, frame: Int) -> Bool {

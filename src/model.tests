@@ -151,6 +151,17 @@ fn leaders(links: [Attachment], object: Str, frame: Int) -> List<Name> {
   chain(links, object, frame).map(link => link.parent)
 }
 
+// Each object whose own parent differs, with those frames.
+pub fn changed(before: [Attachment], after: [Attachment]) -> List<Step> {
+  staged((object, frame) => {
+    if leaders(before, object, frame).first() == leaders(after, object, frame).first() {
+      return none
+    }
+
+    0
+  }).flat_map(stage => stage)
+}
+
 // The plan for a change of attachments. It isn't told what the change was, and goes only by whose
 // chain differs. An object waits one stage for each of its leaders that's stale too.
 pub fn plan_between(before: [Attachment], after: [Attachment]) -> List<List<Step>> {

@@ -5,7 +5,7 @@
 // follow the cup later. So a plan orders steps, and an object may have steps in several stages.
 import json { Json }
 import ./frames { Frame, Frames }
-import ./meaning { Distance, follows, includes, is_active, is_sound, moves_with }
+import ./meaning { includes, is_active, is_below, is_reached, is_sound, moves_with, recomputes }
 import ./names { Name }
 import ./rigs { Attachment, Rig }
 
@@ -14,68 +14,73 @@ pub data Step is Json { object: Name, frames: Frames }
 // Steps that only depend on earlier stages, in order of object and then of frame.
 pub type Stage = List<Step>
 
-spec fn recomputes(steps: [Step], object: Str, frame: Int) -> Bool {
-  any step in steps {
-    step.object == object and step.frames.first <= frame <= step.frames.last
-  }
-}
-
-// Whether the steps are exactly what the revision reaches through this many attachments.
-spec fn is_stage(steps: [Step], rig: Rig, revised: Str, ranges: [Frames], distance: Int) -> Bool {
+// Whether the steps are exactly what follows the tops through this many attachments.
+spec fn is_stage(steps: [Step], rig: Rig, tops: [Step], distance: Int) -> Bool {
   every object: Name, frame: Frame {
-    recomputes(steps, object, frame)
-      == (includes(ranges, frame) and follows(rig.attachments, object, revised, frame, distance))
+    recomputes(steps, object, frame) == is_below(rig.attachments, tops, object, frame, distance)
   }
 }
 
-// Stage n has whatever follows the revised object through n attachments, on the frames that it
-// does.
+spec fn has(plan: [Stage], object: Str, frame: Int) -> Bool {
+  any stage in plan { recomputes(stage, object, frame) }
+}
+
+// Whether on any frame, an object is in just one stage, which is after that of anything that drives
+// it.
+spec fn is_in_order(plan: [Stage], links: [Attachment]) -> Bool {
+  every late in 0..plan.size, early in 0..plan.size, object: Name, leader: Name, frame: Frame {
+    if moves_with(links, object, leader, frame)
+        and recomputes(plan[late], object, frame)
+        and recomputes(plan[early], leader, frame) {
+      if object == leader { early == late } else { early < late }
+    }
+  }
+}
+
+// The plan for one revised object.
 pub fn stages(rig: Rig, revised: Name, ranges: [Frames]) -> List<Stage> {
   claim terminates
   claim never panics except [rigs.give_up]
 
   // The plan has all that the revision reaches, and nothing else.
   claim every object: Name, frame: Frame {
-    (any stage in result { recomputes(stage, object, frame) })
+    has(result, object, frame)
       == (includes(ranges, frame) and moves_with(rig.attachments, object, revised, frame))
-  } by {
-    reaches_exactly(result, rig, revised, ranges, object, frame)
   }
 
-  // On any frame, an object is in just one stage, which is after that of anything that drives it.
-  claim every late in 0..result.size, early in 0..result.size, object: Name, leader: Name, frame: Frame {
-    if is_sound(rig.attachments)
-        and moves_with(rig.attachments, object, leader, frame)
-        and recomputes(result[late], object, frame)
-        and recomputes(result[early], leader, frame) {
-      if object == leader { early == late } else { early < late }
+  claim if is_sound(rig.attachments) { is_in_order(result, rig.attachments) }
+
+  stages_below(rig, ranges.map(frames => Step { object: revised, frames }))
+}
+
+// The plan for an edit, which changed the parents of these steps' objects. One that now follows
+// another of them has to wait for it.
+pub fn stages_of_edit(rig: Rig, changed: [Step]) -> List<Stage> {
+  claim terminates
+  claim never panics except [rigs.give_up]
+  claim every object: Name, frame: Frame {
+    if is_sound(rig.attachments) {
+      has(result, object, frame) == is_reached(rig.attachments, changed, object, frame)
     }
-  } by {
-    meaning.follower_is_further(rig.attachments, object, leader, revised, frame, late, early)
   }
 
+  claim if is_sound(rig.attachments) { is_in_order(result, rig.attachments) }
+
+  stages_below(rig, topmost(rig, changed))
+}
+
+// Stage n has whatever follows one of the tops through n attachments, on the frames that it does.
+fn stages_below(rig: Rig, tops: [Step]) -> List<Stage> {
   var done = List<Stage>()
-  var stage = merged(ranges.map(frames => Step { object: revised, frames }))
+  var stage = merged(tops)
   while not stage.is_empty() {
     decreases rig.attachments.size + 1 - done.size
 
-    // A stage's position is its distance from the revised object, which is what orders the plan.
-    invariant every at in 0..done.size { is_stage(done[at], rig, revised, ranges, at) }
-    invariant is_stage(stage, rig, revised, ranges, done.size)
+    // A stage's position is its distance from a top, which is what orders the plan.
+    invariant every at in 0..done.size { is_stage(done[at], rig, tops, at) }
+    invariant is_stage(stage, rig, tops, done.size)
 
-    if done.size > rig.attachments.size {
-      proof if is_sound(rig.attachments) {
-        meaning.chain_is_short(
-          rig.attachments,
-          stage[0].object,
-          revised,
-          stage[0].frames.first,
-          done.size,
-        )
-      }
-
-      rigs.give_up(rig)
-    }
+    if done.size > rig.attachments.size { rigs.give_up(rig) }
 
     next = merged(followers(rig, stage))
     done.push(stage)
@@ -83,6 +88,24 @@ pub fn stages(rig: Rig, revised: Name, ranges: [Frames]) -> List<Stage> {
   }
 
   done
+}
+
+// The parts of the steps on which their objects follow none of the others.
+fn topmost(rig: Rig, changed: [Step]) -> List<Step> {
+  objects = Set.of(changed.map(step => step.object))
+  var covered = List<Step>(), level = copy changed, depth = 0
+  while not level.is_empty() {
+    if depth > rig.attachments.size { rigs.give_up(rig) }
+
+    below = merged(followers(rig, level))
+    covered.append(below.filter(step => objects.has(step.object)))
+
+    // What's under a changed object is found from there, so that nothing is visited twice.
+    level = without(below, changed)
+    depth += 1
+  }
+
+  without(changed, covered)
 }
 
 // What the pipeline relies on: a change's plan has an object on a frame just if its chain differs
@@ -99,8 +122,7 @@ pub proof fn has_what_differs(
   require every link in rig.attachments { after.has(link) }
   claim every object: Name, frame: Frame {
     if stages(rig, revised, ranges) returns plan {
-      (any stage in plan { recomputes(stage, object, frame) })
-        != meaning.has_same_chain(before, after, object, frame)
+      has(plan, object, frame) != meaning.has_same_chain(before, after, object, frame)
     }
   } by {
     meaning.movement_was_there(after, rig.attachments, object, revised, frame)
@@ -167,30 +189,11 @@ fn merged(take steps: List<Step>) -> Stage {
   stage
 }
 
-// Once a stage is empty, so is every later one, and so the plan may stop there.
-proof fn reaches_exactly(
-  plan: [Stage],
-  rig: Rig,
-  revised: Str,
-  ranges: [Frames],
-  object: Name,
-  frame: Frame,
-) {
-  require every at in 0..plan.size { is_stage(plan[at], rig, revised, ranges, at) }
-  require is_stage([], rig, revised, ranges, plan.size)
-  claim (any stage in plan { recomputes(stage, object, frame) })
-    == (includes(ranges, frame) and moves_with(rig.attachments, object, revised, frame))
-
-  prove every distance: Distance {
-    if includes(ranges, frame)
-        and follows(rig.attachments, object, revised, frame, distance.count) {
-      0 <= distance.count < plan.size
-    }
-  } by {
-    if distance.count >= plan.size {
-      meaning.chains_have_no_gaps(
-        rig.attachments, object, revised, frame, plan.size, distance.count,
-      )
-    }
-  }
+// The parts of the steps that aren't among the cuts.
+fn without(steps: [Step], cuts: [Step]) -> List<Step> {
+  by_object = cuts.group_by(cut => cut.object)
+  steps.flat_map(step => {
+    own = by_object.get(step.object) else return [step]
+    step.frames.without(own.map(cut => cut.frames)).map(frames => Step { ..step, frames })
+  })
 }

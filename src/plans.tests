@@ -59,3 +59,29 @@ test "publishing or withdrawing recomputes just what then follows another chain"
     }
   }
 }
+
+test "in an edit, a changed object waits for the furthest changed one that it follows" {
+  rig = Rig([
+    attach(1, "cup", "hand", 1, 20),
+    attach(2, "hand", "arm", 5, 12),
+    attach(3, "arm", "cart", 1, 20),
+  ])
+
+  expect stages_of_edit(rig, [redo("arm", 10, 20), redo("cup", 1, 20)]) == [
+    [redo("arm", 10, 20), redo("cup", 1, 9), redo("cup", 13, 20)],
+    [redo("hand", 10, 12)],
+    [redo("cup", 10, 12)],
+  ]
+
+  expect stages_of_edit(rig, []) == []
+}
+
+test "the plan between any two shots agrees with the model" (
+  shared: List<Wish>,
+  earlier: List<Wish>,
+  later: List<Wish>,
+) {
+  (before, after) = (model.granted(shared + earlier), model.granted(later + shared))
+  expect stages_of_edit(Rig(after), model.changed(before, after))
+    == model.plan_between(before, after)
+}
