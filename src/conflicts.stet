@@ -1,13 +1,16 @@
-// Decides whether an attachment may join a rig.
+// Decides whether an attachment may join a rig, or whether a rig may stand as an edit would leave
+// it.
 import json { Json }
 import ./drivers
 import ./frames { Frame, Frames }
 import ./meaning { closes_circle, holds_twice, is_active, is_path, is_sound }
 import ./rigs { Attachment, Rig }
+import ./names { Name }
 
 pub type Reason = already_attached | circle
 
-// The frames on which the new attachment can't be active together with these.
+// The frames on which these attachments can't all be active. If just one attachment was refused,
+// they're the others, and it isn't listed.
 pub data Conflict is Json { frames: Frames, attachment_ids: List<Int> }
 
 // Its conflicts are in order of frame.
@@ -120,4 +123,54 @@ fn circles(rig: Rig, new: Attachment) -> List<Conflict> {
   stretches
     .filter(stretch => stretch.driver == new.child)
     .map(stretch => Conflict { frames: stretch.frames, attachment_ids: stretch.through })
+}
+
+// ## A whole rig
+
+// Unlike `refusal`, this looks at a rig that may have any number of circles and double holds.
+pub fn refusal_of_rig(rig: Rig) -> Refusal? {
+  claim terminates
+  claim never panics
+  claim (result is none) == is_sound(rig.attachments)
+
+  taken = rig.attachments.flat_map(link => overlaps_of(rig, link))
+  if not taken.is_empty() {
+    return Refusal { reason: :already_attached, conflicts: in_order(taken) }
+  }
+
+  // A circle begins on the first frame of the last of its attachments to begin.
+  closed = rig.attachments.filter_map(link => circle_begun_by(rig, link))
+  if closed.is_empty() { none } else { Refusal { reason: :circle, conflicts: in_order(closed) } }
+}
+
+// A conflict for each of the child's later attachments that shares frames with this one.
+fn overlaps_of(rig: Rig, link: Attachment) -> List<Conflict> {
+  rig.with_child(link.child).filter_map(other => {
+    if other.id < link.id or other == link { return none }
+    Conflict { frames: try link.frames.overlap(other.frames), attachment_ids: [link.id, other.id] }
+  })
+}
+
+// The circle that the attachment is in on its first frame, if there is one.
+fn circle_begun_by(rig: Rig, link: Attachment) -> Conflict? {
+  var top: read Name = link.parent, ids: List<Int> = [link.id], frames = link.frames
+  while top != link.child {
+    // The chain has run into another circle, and is going round that.
+    if ids.size > rig.attachments.size { return none }
+
+    next = try rig.with_child(top).first_where(each => each.frames.has(frames.first))
+    ids.push(next.id)
+    frames = Frames(frames.first, min(frames.last, next.frames.last))
+    top = next.parent
+  }
+
+  lowest = ids.find_min_by(id => id) else panic("a circle has an attachment")
+  Conflict { frames, attachment_ids: ids[lowest..] + ids[..lowest] }
+}
+
+// A circle is found once for each of its attachments that begins with it, but is only listed once.
+fn in_order(take conflicts: List<Conflict>) -> List<Conflict> {
+  conflicts.sort_by(conflict => (conflict.frames.first, conflict.attachment_ids[..]))
+  conflicts.dedup()
+  conflicts
 }

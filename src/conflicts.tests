@@ -37,3 +37,45 @@ test "refusals agree with the model" (wishes: List<Wish>) {
     if model.accepts(links, new) { links.push(new) }
   }
 }
+
+// ## A whole rig
+
+test "each of a rig's circles is listed once, from its lowest id, and without what hangs from it" {
+  rig = Rig([
+    attach(1, "spoon", "cup", 8, 99),
+    attach(2, "hat", "head", 8, 9),
+    attach(3, "hand", "arm", 5, 20),
+    attach(4, "cup", "hand", 8, 30),
+    attach(5, "arm", "cup", 8, 12),
+    attach(9, "head", "hat", 1, 99),
+    attach(10, "rail", "rail", 8, 8),
+    attach(11, "arm", "hand", 13, 99),
+  ])
+
+  expect refusal_of_rig(rig) == circle([
+    (Frames(8, 9), [2, 9]),
+    (Frames(8, 12), [3, 5, 4]),
+    (Frames(8, 8), [10]),
+    (Frames(13, 20), [3, 11]),
+  ])
+}
+
+test "a circle may take every attachment of a rig" {
+  size = each(1, 2, 50)
+  ring = List.filled_by(size, at => attach(at, "bead {at}", "bead {(at + 1) % size}", at, 99))
+  expect refusal_of_rig(Rig(ring)) == circle([(Frames(size - 1, 99), ring.map(link => link.id))])
+}
+
+test "a rig's double holds agree with the model" (wishes: List<Wish>) {
+  links = List.filled_by(wishes.size, at => wishes[at].attachment(at))
+  expect refusal_of_rig(Rig(links)) == model.refusal_of_all(links)
+}
+
+test "a rig's circles agree with the model" (wishes: List<Wish>) {
+  var links = List<Attachment>()
+  for id, wish in wishes {
+    new = wish.attachment(id)
+    if model.refusal(links, new)?.reason != :already_attached { links.push(new) }
+    expect refusal_of_rig(Rig(links)) == model.refusal_of_all(links)
+  }
+}

@@ -105,6 +105,33 @@ pub fn refusal(links: [Attachment], new: Attachment) -> Refusal? {
   if closed.is_empty() { none } else { refused_for(:circle, closed) }
 }
 
+// Why these attachments can't all stand, if they can't.
+pub fn refusal_of_all(links: [Attachment]) -> Refusal? {
+  var found = List<(Frames, List<Int>)>()
+  for one in links {
+    for other in links.filter(link => link.child == one.child and link.id > one.id) {
+      found.append(runs<List<Int>>(frame => {
+        _ = try active([one], one.child, frame)
+        [one.id, (try active([other], one.child, frame)).id]
+      }))
+    }
+  }
+
+  reason: Reason = if found.is_empty() { :circle } else { :already_attached }
+  if reason == :circle {
+    for prop in Prop.all {
+      found.append(runs<List<Int>>(frame => {
+        if not is_in_circle(links, prop.name, frame) { return none }
+        ids = chain(links, prop.name, frame).map(link => link.id)
+        if ids.first() == ids.min() { ids } else { none }
+      }))
+    }
+  }
+
+  if found.is_empty() { return none }
+  refused_for(reason, found.sorted_by(((frames, ids)) => (frames.first, ids[..])))
+}
+
 pub fn timeline(links: [Attachment], object: Str, wanted: Frames) -> List<Stretch> {
   found = runs<(Text, List<Int>)>(frame => {
     if frame < wanted.first or wanted.last < frame { return none }
