@@ -36,8 +36,8 @@ fn publish(
 ) -> Created<Attachment> {
   NewAttachment { child, parent, frames } = new
   shot = history.lock(edit tx, animator, shot_id)
-  author_id = animator.account_id
-  link = Attachment { id: shot.next_revision, child, parent, frames, author_id }
+  id = shots.next_attachment_id(edit tx, shot_id, shot.next_revision)
+  link = Attachment { id, child, parent, frames, author_id: animator.account_id }
   history.save(edit tx, animator, shot, changes.publish(shot.attachments, link))
   Created(link)
 }

@@ -21,18 +21,17 @@ pub data Change {
   cause: Cause,
   object: Name,
   ranges: List<Frames>,
-  removed: Attachment? = none,
-  added: Attachment? = none,
+  removed: List<Attachment> = [],
+  added: List<Attachment> = [],
 }
 
 // The attachments that stand once the change is saved.
 pub spec fn applied(links: [Attachment], change: Change) -> [Attachment] {
-  kept = if change.removed is some(link) { without(links, link) } else { links }
-  if change.added is some(link) { kept + [link] } else { kept }
+  without(links, change.removed) + change.added
 }
 
-spec fn without(links: [Attachment], link: Attachment) -> [Attachment] {
-  links.filter(each => each != link)
+spec fn without(links: [Attachment], removed: [Attachment]) -> [Attachment] {
+  links.filter(each => not removed.has(each))
 }
 
 // Whether the change leaves no circle and no double hold, in a shot that had neither.
@@ -75,38 +74,38 @@ pub fn publish(links: [Attachment], new: Attachment) -> Change {
     fail error.conflict("This shot has as many attachments as it can hold.", code: "shot_full")
   }
 
-  Change { cause: :attached, object: new.child, ranges: [new.frames], added: new }
+  Change { cause: :attached, object: new.child, ranges: [new.frames], added: [new] }
 }
 
 // Only the frames that the attachment gains or loses are revised.
 pub fn retime(links: [Attachment], link: Attachment, frames: Frames) -> Change {
   spec retimed = Attachment { ..link, frames }
-  claim if succeeds { applied(links, result) == without(links, link) + [retimed] }
+  claim if succeeds { applied(links, result) == without(links, [link]) + [retimed] }
   claim if succeeds { keeps_sound(links, result) }
   claim if succeeds and links.has(link) { is_told_exactly(links, result) } by {
     switch_is_told_exactly(links, result)
   }
 
-  claim if is_harmless(without(links, link), retimed) { succeeds }
+  claim if is_harmless(without(links, [link]), retimed) { succeeds }
 
   (others, new) = (links.filter(each => each != link), Attachment { ..link, frames })
   proof if is_sound(links) { meaning.removing_is_sound(links, others) }
   check_fits(Rig(others), new)
   ranges = link.frames.differences(frames)
-  Change { cause: :retimed, object: link.child, ranges, removed: link, added: new }
+  Change { cause: :retimed, object: link.child, ranges, removed: [link], added: [new] }
 }
 
 pub fn withdraw(links: [Attachment], link: Attachment) -> Change {
-  claim applied(links, result) == without(links, link)
+  claim applied(links, result) == without(links, [link])
   claim if is_sound(links) { keeps_sound(links, result) } by {
-    meaning.removing_is_sound(links, without(links, link))
+    meaning.removing_is_sound(links, without(links, [link]))
   }
 
   claim if links.has(link) { is_told_exactly(links, result) } by {
     switch_is_told_exactly(links, result)
   }
 
-  Change { cause: :withdrawn, object: link.child, ranges: [link.frames], removed: link }
+  Change { cause: :withdrawn, object: link.child, ranges: [link.frames], removed: [link] }
 }
 
 fn check_fits(rig: Rig, new: Attachment) {

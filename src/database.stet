@@ -101,5 +101,14 @@ pub Migrations is db.Schema {
       "record_who_let_them_in",
       "alter table account add added_by bigint, add issued_by bigint, add issued_hash bytea",
     ).ignorable(),
+
+    // An older build would take a revision's number for an id, which an edit may already have used.
+    db.step(
+      "let_a_revision_add_several_attachments",
+      """
+        alter table attachment drop constraint attachment_pkey, add primary key (shot_id, since, id);
+        create index attachment_by_id on attachment (shot_id, id)
+        """,
+    ).block_rollback(),
   ]
 }

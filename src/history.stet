@@ -22,19 +22,20 @@ pub fn lock(edit tx: Tx, animator: Animator, shot_id: Int) -> Locked {
 pub fn save(edit tx: Tx, animator: Animator, shot: Locked, change: Change) {
   proved require changes.keeps_sound(shot.attachments, change)
   proved require changes.is_told_exactly(shot.attachments, change)
-  proved require if change.removed is some(link) {
+  proved require every link in change.removed {
     shot.attachments.has(link) and access.may_change_work_of(animator, link.author_id)
   }
 
   (shot_id, revision) = (shot.shot_id, shot.next_revision)
   record(edit tx, animator, shot_id, revision, change)
 
+  // The old versions all go first, since the database looks for a double hold at each insert.
   rows = access.attachments_to_change(animator, shot_id)
-  if change.removed is some(link) {
+  for link in change.removed {
     tx.must_change("update {rows} set until = {revision} where id = {link.id} and until is null")
   }
 
-  if change.added is some(link) {
+  for link in change.added {
     tx.execute("""
       insert into {rows} (shot_id, id, since, child, parent, first_frame, last_frame, author_id)
       values ({shot_id}, {link.id}, {revision}, {link.child}, {link.parent},

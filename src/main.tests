@@ -352,6 +352,24 @@ test "publishing needs an animator, a shot, proper names and a free child" {
   })
 }
 
+test "a new id is past all that its shot has had, and no less than its revision's number" {
+  with_server(() => {
+    (shot, other_shot) = (add_shot(), add_shot("stairs"))
+    for object in ["cup", "hand"] { _ = revise(admin(), shot, object, [Frames(1, 9)]) }
+    expect publish(admin(), shot, "cup", "hand", Frames(1, 9)).int_at("id") == 3
+    with db.Pool = db.new_pool(), db.Db = test_db.of_scene() {
+      _ = db.execute("""
+        insert into attachment (shot_id, id, since, child, parent, first_frame, last_frame, author_id)
+        values (1, 7, 3, 'hat', 'head', 1, 9, 1)
+        """)
+    }
+
+    expect admin().delete("{shot}/attachments/7").status() == 204
+    expect publish(admin(), shot, "hat", "head", Frames(1, 9)).int_at("id") == 8
+    expect publish(admin(), other_shot, "hat", "head", Frames(1, 9)).int_at("id") == 1
+  })
+}
+
 test "the database refuses a double hold, whoever writes it" {
   with_server(() => {
     shot = add_shot()

@@ -24,6 +24,15 @@ pub fn current_attachments(edit tx: Tx, id: Int) -> List<Attachment> {
   tx.all<Attachment>("select * from {access.attachments(id)} where until is null order by id")
 }
 
+// The id of the first attachment that this revision publishes. Withdrawn ones count, so that no id
+// is used twice.
+pub fn next_attachment_id(edit tx: Tx, id: Int, revision: Int) -> Int {
+  highest = tx.one<Int>("select id from {access.attachments(id)} order by id desc limit 1")
+    else return revision
+
+  max(revision, highest + 1)
+}
+
 pub fn current_rig(edit tx: Tx, id: Int) -> Rig { Rig(current_attachments(edit tx, id)) }
 
 // The rig as that revision left it, whatever has happened since.
