@@ -26,7 +26,11 @@ fn list_attachments(_: Reader, edit tx: Tx, shot_id: Int) -> Listing {
   Listing { revision, items: shots.current_attachments(edit tx, shot_id) }
 }
 
-data NewAttachment is Json { child: Name, parent: Name, frames: Frames }
+pub data NewAttachment is Json { child: Name, parent: Name, frames: Frames }
+
+pub fn NewAttachment.published(self, id: Int, author: Animator) -> Attachment {
+  Attachment { id, child: @child, parent: @parent, frames: @frames, author_id: author.account_id }
+}
 
 fn publish(
   animator: Animator,
@@ -34,10 +38,8 @@ fn publish(
   shot_id: Int,
   new: NewAttachment,
 ) -> Created<Attachment> {
-  NewAttachment { child, parent, frames } = new
   shot = history.lock(edit tx, animator, shot_id)
-  id = shots.next_attachment_id(edit tx, shot_id, shot.next_revision)
-  link = Attachment { id, child, parent, frames, author_id: animator.account_id }
+  link = new.published(shots.next_attachment_id(edit tx, shot_id, shot.next_revision), animator)
   history.save(edit tx, animator, shot, changes.publish(shot.attachments, link))
   Created(link)
 }
@@ -59,10 +61,17 @@ fn withdraw(animator: Animator, edit tx: Tx, shot_id: Int, id: Int) {
 }
 
 fn find_to_change(animator: Animator, shot: Locked, id: Int) -> Attachment {
-  link = error.found(shot.attachments.first_where(each => each.id == id))
+  link = find(shot.attachments, id)
+  check_author(animator, link)
+  link
+}
+
+pub fn find(links: [Attachment], id: Int) -> Attachment {
+  error.found(links.first_where(link => link.id == id))
+}
+
+pub fn check_author(animator: Animator, link: Attachment) {
   if not access.may_change_work_of(animator, link.author_id) {
     fail error.forbidden("Only its author or the staff may change an attachment.")
   }
-
-  link
 }

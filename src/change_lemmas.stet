@@ -1,23 +1,6 @@
 // Facts about whose chains differ once an attachment has been switched on or off for some frames.
 part of meaning
 
-spec fn has_parent(links: [Attachment], object: Str, parent: Str, frame: Int) -> Bool {
-  any link in links {
-    link.child == object and link.parent == parent and is_active(link, frame)
-  }
-}
-
-spec fn has_same_parent(
-  before: [Attachment],
-  after: [Attachment],
-  object: Str,
-  frame: Int,
-) -> Bool {
-  every parent: Name {
-    has_parent(before, object, parent, frame) == has_parent(after, object, parent, frame)
-  }
-}
-
 // Whether the only difference is that the child gains or loses its parent over the ranges.
 pub spec fn switches(
   before: [Attachment],

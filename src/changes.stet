@@ -1,4 +1,4 @@
-// Decides what publishing, retiming or withdrawing an attachment does to a shot.
+// Decides what publishing, retiming or withdrawing attachments does to a shot.
 import error
 import json { Json }
 import sql { Row }
@@ -6,21 +6,25 @@ import ./conflicts
 import ./frames { Frame, Frames }
 import ./meaning { is_harmless, is_sound }
 import ./names { Name }
+import ./plans { Step }
 import ./refusals
 import ./rigs { Attachment, Rig }
 
 // The longest plan for n attachments has about n * n / 4 steps, and has to fit in one reply.
 const max_per_shot = 1_000
 
-pub type Cause = moved | attached | retimed | withdrawn
+pub type Cause = moved | attached | retimed | withdrawn | edited
 pub Cause is Json
 pub Cause is Row
 
-// One revision. The pipeline is told that the object no longer moves as it did over the ranges.
+// What the pipeline is told no longer moves as it did: one object over some ranges, or each object
+// whose parent an edit changed.
+pub type Revised = one(Name, List<Frames>) | several(List<Step>)
+
+// One revision.
 pub data Change {
   cause: Cause,
-  object: Name,
-  ranges: List<Frames>,
+  revised: Revised,
   removed: List<Attachment> = [],
   added: List<Attachment> = [],
 }
@@ -41,21 +45,25 @@ pub spec fn keeps_sound(links: [Attachment], change: Change) -> Bool {
 
 // Whether the change's revision reaches just the objects and frames whose chain it alters.
 pub spec fn is_told_exactly(links: [Attachment], change: Change) -> Bool {
-  not is_sound(links)
-    or meaning.reaches_what_differs(links, applied(links, change), change.object, change.ranges)
+  after = applied(links, change)
+  not is_sound(links) or match change.revised {
+    :one(object, ranges) => meaning.reaches_what_differs(links, after, object, ranges)
+    :several(changed) => meaning.lists_changed_parents(links, after, changed)
+  }
 }
 
 // Whether the change only switches its object's parent on or off, over its ranges.
 spec fn is_switch(links: [Attachment], change: Change) -> Bool {
-  meaning.switches(links, applied(links, change), change.object, change.ranges)
+  change.revised is :one(object, ranges)
+    and meaning.switches(links, applied(links, change), object, ranges)
 }
 
 proof fn switch_is_told_exactly(links: [Attachment], change: Change) {
   require keeps_sound(links, change), not is_sound(links) or is_switch(links, change)
   claim is_told_exactly(links, change)
 
-  if is_sound(links) {
-    meaning.switch_reaches_what_differs(links, applied(links, change), change.object, change.ranges)
+  if is_sound(links) and change.revised is :one(object, ranges) {
+    meaning.switch_reaches_what_differs(links, applied(links, change), object, ranges)
   }
 }
 
@@ -70,11 +78,8 @@ pub fn publish(links: [Attachment], new: Attachment) -> Change {
   claim if is_harmless(links, new) and links.size < 1_000 { succeeds }
 
   check_fits(Rig(links), new)
-  if links.size >= max_per_shot {
-    fail error.conflict("This shot has as many attachments as it can hold.", code: "shot_full")
-  }
-
-  Change { cause: :attached, object: new.child, ranges: [new.frames], added: [new] }
+  check_room(links.size + 1)
+  Change { cause: :attached, revised: :one(new.child, [new.frames]), added: [new] }
 }
 
 // Only the frames that the attachment gains or loses are revised.
@@ -92,7 +97,7 @@ pub fn retime(links: [Attachment], link: Attachment, frames: Frames) -> Change {
   proof if is_sound(links) { meaning.removing_is_sound(links, others) }
   check_fits(Rig(others), new)
   ranges = link.frames.differences(frames)
-  Change { cause: :retimed, object: link.child, ranges, removed: [link], added: [new] }
+  Change { cause: :retimed, revised: :one(link.child, ranges), removed: [link], added: [new] }
 }
 
 pub fn withdraw(links: [Attachment], link: Attachment) -> Change {
@@ -105,7 +110,42 @@ pub fn withdraw(links: [Attachment], link: Attachment) -> Change {
     switch_is_told_exactly(links, result)
   }
 
-  Change { cause: :withdrawn, object: link.child, ranges: [link.frames], removed: [link] }
+  Change { cause: :withdrawn, revised: :one(link.child, [link.frames]), removed: [link] }
+}
+
+// An edit, which is only judged on how the shot would stand after all of it. A retimed attachment
+// is removed as it was, and added as it will be.
+pub fn combine(links: [Attachment], removed: [Attachment], added: [Attachment]) -> Change {
+  spec left = without(links, removed) + added
+  claim succeeds == (is_sound(left) and left.size <= 1_000)
+  claim if succeeds { result.removed == removed and result.added == added }
+  claim if succeeds { is_told_exactly(links, result) }
+
+  (before, after) = (Rig(links), rig_after(links, removed, added))
+  if conflicts.refusal_of_rig(after) is some(refusal) { fail refusals.to_error(after, refusal) }
+  check_room(after.attachments.size)
+  changed = plans.merged(unmatched(removed, after) + unmatched(added, before))
+  Change { cause: :edited, revised: :several(changed), removed, added }
+}
+
+// The rig that an edit would leave, in order of id.
+pub fn rig_after(links: [Attachment], removed: [Attachment], added: [Attachment]) -> Rig {
+  Rig((links.filter(link => not removed.has(link)) + added).sorted_by(link => link.id))
+}
+
+// The frames of these attachments on which the rig doesn't give their children the same parents.
+fn unmatched(links: [Attachment], rig: Rig) -> List<Step> {
+  links.flat_map(link => {
+    alike = rig.with_child(link.child).filter(other => other.parent == link.parent)
+    parts = link.frames.without(alike.map(other => other.frames))
+    parts.map(frames => Step { object: link.child, frames })
+  })
+}
+
+fn check_room(standing: Int) {
+  if standing > max_per_shot {
+    fail error.conflict("This shot has as many attachments as it can hold.", code: "shot_full")
+  }
 }
 
 fn check_fits(rig: Rig, new: Attachment) {

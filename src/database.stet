@@ -110,5 +110,18 @@ pub Migrations is db.Schema {
         create index attachment_by_id on attachment (shot_id, id)
         """,
     ).block_rollback(),
+
+    // An edit has `changed` in place of `object` and `ranges`, which an older build can't read.
+    db.step(
+      "record_edits",
+      """
+        alter table revision
+          alter object drop not null, alter ranges drop not null, add changed jsonb,
+          add constraint says_what_was_revised check (
+            (cause = 'edited') = (changed is not null)
+            and (cause = 'edited') = (object is null)
+            and (cause = 'edited') = (ranges is null))
+        """,
+    ).block_rollback(),
   ]
 }

@@ -53,7 +53,11 @@ pub fn save_movement(
   ranges: [Frames],
 ) -> Int {
   number = lock_next_revision(edit tx, animator, shot_id)
-  record(edit tx, animator, shot_id, number, Change { cause: :moved, object, ranges })
+  record(edit tx, animator, shot_id, number, Change {
+    cause: :moved,
+    revised: :one(object, ranges),
+  })
+
   number
 }
 
@@ -68,9 +72,15 @@ fn record(edit tx: Tx, animator: Animator, shot_id: Int, number: Int, change: Ch
     "update {access.shots_to_change(animator)} set last_revision = {number} where id = {shot_id}"
   )
 
-  tx.execute("""
-    insert into {access.revisions_to_add(animator)} (shot_id, number, cause, object, ranges, author_id)
-    values ({shot_id}, {number}, {change.cause}, {change.object}, {AsText(change.ranges)},
-      {animator.account_id})
-    """)
+  rows = access.revisions_to_add(animator)
+  match change.revised {
+    :one(object, ranges) => tx.execute("""
+      insert into {rows} (shot_id, number, cause, object, ranges, author_id)
+      values ({shot_id}, {number}, {change.cause}, {object}, {AsText(ranges)}, {animator.account_id})
+      """)
+    :several(changed) => tx.execute("""
+      insert into {rows} (shot_id, number, cause, changed, author_id)
+      values ({shot_id}, {number}, {change.cause}, {AsText(changed)}, {animator.account_id})
+      """)
+  }
 }

@@ -12,6 +12,7 @@ import ./access { Bearer }
 import ./accounts
 import ./attachments
 import ./database
+import ./edits
 import ./history
 import ./lookups
 import ./refusals
@@ -42,6 +43,7 @@ fn add_routes(edit router: http.Router<Bearer>) {
   shots.add_routes(edit router)
   router.with(rig_limits, group => {
     attachments.add_routes(edit group)
+    edits.add_routes(edit group)
     lookups.add_routes(edit group)
     revisions.add_routes(edit group)
   })

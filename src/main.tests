@@ -17,7 +17,10 @@ import ./drivers { Driven, Stretch }
 import ./frames { Frame, Frames }
 import ./model { Prop, SmallFrame, Wish }
 import ./model_shot { Action, Answer, ModelShot, Person, Request }
-import ./plans { Stage }
+import ./names { Name }
+import ./plans { Stage, Step }
+import ./rigs { Attachment }
+import ./conflicts
 
 with scenarios
 
@@ -460,11 +463,13 @@ test "drivers are found by object and by frame" {
 
 // ## Plans
 
-// A line for each stage, such as "cup 1-5, hat 3-9".
+// A line such as "cup 1-5, hat 3-9".
+fn line_for(steps: [Step]) -> Text {
+  steps.map(step => "{step.object} {step.frames.first}-{step.frames.last}").join(", ")
+}
+
 fn stages_in(reply: Reply) -> List<Text> {
-  json.decode<List<Stage>>(reply.json_at("stages")).map(stage => {
-    stage.map(step => "{step.object} {step.frames.first}-{step.frames.last}").join(", ")
-  })
+  json.decode<List<Stage>>(reply.json_at("stages")).map(stage => line_for(stage))
 }
 
 test "a revision's plan stays the same after later changes and a restart" {
@@ -577,6 +582,170 @@ test "only its author or the staff change an attachment, and only in its own sho
   })
 }
 
+// ## Edits
+
+data NewLink { child: Name, parent: Name, frames: Frames }
+data Retiming { id: Int, frames: Frames }
+
+data Edit is Json {
+  publish: List<NewLink> = [],
+  retime: List<Retiming> = [],
+  withdraw: List<Int> = [],
+}
+
+fn hold(child: Name, parent: Name, first: Frame, last: Frame) -> NewLink {
+  NewLink { child, parent, frames: Frames(first, last) }
+}
+
+fn shift(id: Int, first: Frame, last: Frame) -> Retiming {
+  Retiming { id, frames: Frames(first, last) }
+}
+
+fn Edit.send(self, client: TestClient, shot: Str) -> Reply {
+  client.post("{shot}/edits", json.encode(self))
+}
+
+// A line such as "1 cup 1-50, 3 spoon 40-70".
+fn attachments_in(reply: Reply) -> Text {
+  json.decode<List<Attachment>>(reply.json_at("attachments"))
+    .map(link => "{link.id} {link.child} {link.frames.first}-{link.frames.last}")
+    .join(", ")
+}
+
+fn conflicts_in(reply: Reply, code: Str) -> List<Text> {
+  expect reply.status() == 409 and reply.text_at("code") == code
+  json.decode<List<conflicts.Conflict>>(reply.json_at("conflicts"))
+    .map(each => "{each.frames.first}-{each.frames.last} {each.attachment_ids}")
+}
+
+fn changed_in(plan: Reply) -> Text {
+  line_for(json.decode<List<Step>>(plan.json_at("revision.changed")))
+}
+
+test "a cup's handover is moved, tried and turned round, an edit at a time" {
+  with_server(() => {
+    (ann, bo, pat) = (add_account("ann"), add_account("bo"), add_account("pat", :pipeline))
+    shot = add_shot()
+
+    opening = Edit {
+      publish: [
+        hold("cup", "left", 1, 50),
+        hold("cup", "right", 51, 100),
+        hold("spoon", "cup", 40, 70),
+      ],
+    }.send(ann, shot)
+
+    expect opening.status() == 201 and opening.int_at("revision") == 1
+    expect attachments_in(opening) == "1 cup 1-50, 2 cup 51-100, 3 spoon 40-70"
+    first = pat.get("{shot}/revisions/1")
+    expect first.json_at("revision").starts_with(
+      `{"number":1,"cause":"edited","changed":[{"object":"cup","frames":{"first":1,"last":100}},`
+        + `{"object":"spoon","frames":{"first":40,"last":70}}],"author_id":2,"made_at":`
+    )
+    expect stages_in(first) == ["cup 1-100", "spoon 40-70"]
+    expect publish(bo, shot, "hat", "head", Frames(1, 100)).int_at("id") == 4
+    second = pat.get("{shot}/revisions/2")
+    expect second.json_at("revision").starts_with(
+      `{"number":2,"cause":"attached","object":"hat","ranges":[{"first":1,"last":100}],"author_id":3,`
+    )
+
+    handover = Edit { retime: [shift(1, 1, 55), shift(2, 56, 100)] }
+    keyed = ann.with_header("idempotency-key", "handover")
+    saved = handover.send(keyed, shot)
+    expect saved.status() == 201 and saved.int_at("revision") == 3
+    third = pat.get("{shot}/revisions/3")
+    expect stages_in(third) == ["cup 51-55", "spoon 51-55"] and changed_in(third) == "cup 51-55"
+    repeated = handover.send(keyed, shot)
+    expect repeated.status() == 201 and repeated.body == saved.body
+    idle = handover.send(ann, shot)
+    expect idle.status() == 200 and idle.json_at("revision") == "null"
+    expect attachments_in(idle) == "1 cup 1-55, 2 cup 56-100"
+
+    // The cup leads the hand for a while.
+    expect publish(ann, shot, "left", "cup", Frames(46, 55)).text_at("code") == "circle"
+    turned = Edit {
+      publish: [hold("left", "cup", 46, 55)],
+      retime: [shift(3, 40, 80), shift(1, 1, 45)],
+    }.send(ann, shot)
+
+    expect turned.int_at("revision") == 4
+    expect attachments_in(turned) == "1 cup 1-45, 3 spoon 40-80, 5 left 46-55"
+    fourth = pat.get("{shot}/revisions/4")
+    expect changed_in(fourth) == "cup 46-55, left 46-55, spoon 71-80"
+    expect stages_in(fourth) == ["cup 46-55, spoon 71-80", "left 46-55, spoon 46-55"]
+    standing = pat.get("{shot}/attachments").body
+
+    round = Edit { publish: [hold("right", "hat", 60, 100), hold("head", "spoon", 78, 90)] }
+    circle = round.send(ann, shot)
+    expect conflicts_in(circle, "circle") == ["78-80 [2, 6, 4, 7, 3]"]
+    expect attachments_in(circle)
+      == "2 cup 56-100, 3 spoon 40-80, 4 hat 1-100, 6 right 60-100, 7 head 78-90"
+
+    crowded =
+      Edit { publish: [hold("cup", "tray", 58, 65)], retime: [shift(1, 1, 60)] }.send(ann, shot)
+    expect conflicts_in(crowded, "already_attached")
+      == ["56-60 [1, 2]", "58-60 [1, 6]", "58-65 [2, 6]"]
+    expect attachments_in(crowded) == "1 cup 1-60, 2 cup 56-100, 6 cup 58-65"
+
+    expect Edit { withdraw: [3, 4] }.send(ann, shot).status() == 403
+    expect Edit { withdraw: [4, 99] }.send(ann, shot).status() == 404
+    expect Edit { retime: [shift(3, 1, 2)], withdraw: [3] }.send(ann, shot).status() == 400
+    expect ann.post("{shot}/edits", `{}`).status() == 400
+    expect Edit { publish: beads(0, 100), withdraw: [3] }.send(ann, shot).status() == 400
+    expect Edit { publish: beads(0, 1) }.send(pat, shot).status() == 403
+    expect pat.get("{shot}/attachments").body == standing
+
+    split =
+      Edit { publish: [hold("cup", "right", 71, 100)], retime: [shift(2, 56, 70)] }.send(ann, shot)
+    expect split.int_at("revision") == 5 and attachments_in(split) == "2 cup 56-70, 6 cup 71-100"
+    fifth = pat.get("{shot}/revisions/5")
+    expect fifth.json_at("revision.changed") == "[]" and fifth.json_at("stages") == "[]"
+    expect pat.get("{shot}/drivers?object=cup&first=71&last=71").json_at("stretches")
+      == json.encode([Stretch { frames: Frames(71, 71), driver: "right", through: [6] }])
+    for at, plan in [first, second, third, fourth] {
+      expect pat.get("{shot}/revisions/{at + 1}").body == plan.body
+    }
+  })
+}
+
+// Attachments that get in nothing's way.
+fn beads(first: Int, count: Size) -> List<NewLink> {
+  List.filled_by(count, at => hold("bead {first + at}", "string", 1, 9))
+}
+
+test "an edit may leave a shot full, but no fuller" {
+  with_server(() => {
+    (ann, shot) = (add_account("ann"), add_shot())
+    for hundred in 0..10 {
+      expect Edit { publish: beads(100 * hundred, 100) }.send(ann, shot).status() == 201
+    }
+
+    full = Edit { publish: beads(1_000, 2), withdraw: [1] }.send(ann, shot)
+    expect full.status() == 409 and full.text_at("code") == "shot_full"
+    expect Edit { publish: [hold("cup", "cup", 1, 1)] }.send(ann, shot).text_at("code") == "circle"
+    expect attachments_in(Edit { publish: beads(1_000, 1), withdraw: [1] }.send(ann, shot))
+      == "1001 bead 1000 1-9"
+  })
+}
+
+test "an edit's form is judged before its shot and its ids" {
+  with_server(() => {
+    for body in [
+      `{"publish":[],"retime":[],"withdraw":[]}`,
+      `{"withdraw":[1,1]}`,
+      `{"withdraw":["1"]}`,
+      `{"withdraw":[1],"retire":[2]}`,
+      `{"retime":[{"id":1,"frames":{"first":1,"last":2}},{"id":1,"frames":{"first":1,"last":2}}]}`,
+      `{"retime":[{"id":1,"frames":{"first":2,"last":1}}]}`,
+      `{"publish":[{"child":"cup ","parent":"hand","frames":{"first":1,"last":2}}]}`,
+    ] {
+      expect admin().post("/shots/99/edits", body).status() == 400
+    }
+
+    expect Edit { publish: beads(0, 1) }.send(admin(), "/shots/99").status() == 404
+  })
+}
+
 // ## Roles
 
 fn set_up_crew(name: Str) -> Customer {
@@ -585,6 +754,8 @@ fn set_up_crew(name: Str) -> Customer {
   _ = publish(animator, shot, "cup", "hand", Frames(1, 9))
   _ = retime(animator, shot, 1, Frames(1, 5))
   _ = revise(animator, shot, "hand", [Frames(1, 9)])
+  _ = Edit { publish: beads(0, 3) }.send(animator, shot)
+  _ = Edit { retime: [shift(4, 1, 5), shift(5, 1, 5)], withdraw: [6] }.send(animator, shot)
   _ = animator.get("{shot}/drivers?object=cup&first=1&last=9")
   Customer {
     people: [animator, pipeline],

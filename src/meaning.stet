@@ -152,3 +152,31 @@ pub spec fn reaches_what_differs(
       != (includes(ranges, frame) and moves_with(after, object, revised, frame))
   }
 }
+
+spec fn has_parent(links: [Attachment], object: Str, parent: Str, frame: Int) -> Bool {
+  any link in links {
+    link.child == object and link.parent == parent and is_active(link, frame)
+  }
+}
+
+spec fn has_same_parent(
+  before: [Attachment],
+  after: [Attachment],
+  object: Str,
+  frame: Int,
+) -> Bool {
+  every parent: Name {
+    has_parent(before, object, parent, frame) == has_parent(after, object, parent, frame)
+  }
+}
+
+// Whether the steps have each object on just the frames where its own parent differs.
+pub spec fn lists_changed_parents(
+  before: [Attachment],
+  after: [Attachment],
+  steps: [Step],
+) -> Bool {
+  every object: Name, frame: Frame {
+    recomputes(steps, object, frame) != has_same_parent(before, after, object, frame)
+  }
+}

@@ -165,7 +165,7 @@ fn followers(rig: Rig, steps: [Step]) -> List<Step> {
 }
 
 // Sorts the steps, and joins those of an object that overlap or touch.
-fn merged(take steps: List<Step>) -> Stage {
+pub fn merged(take steps: List<Step>) -> Stage {
   claim every object: Name, frame: Frame {
     recomputes(result, object, frame) == recomputes(old steps, object, frame)
   }

@@ -10,7 +10,7 @@ import ./changes { Cause }
 import ./frames { Frames }
 import ./history
 import ./names { Name }
-import ./plans { Stage }
+import ./plans { Stage, Step }
 import ./shots
 
 pub fn add_routes(edit router: http.Router<Bearer>) {
@@ -19,11 +19,13 @@ pub fn add_routes(edit router: http.Router<Bearer>) {
   router.change_then("POST /shots/:shot_id/revisions", revise, show_revised)
 }
 
+// An edit has `changed`, and any other revision has `object` and `ranges`.
 data Revision is Json, Row {
   number: Int,
   cause: Cause,
-  object: Name,
-  ranges: AsText<List<Frames>>,
+  object: Name?,
+  ranges: AsText<List<Frames>>?,
+  changed: AsText<List<Step>>?,
   author_id: Int,
   made_at: Moment,
 }
@@ -73,6 +75,11 @@ fn find_plan(edit tx: Tx, shot_id: Int, number: Int) -> Plan {
   )
 
   rig = shots.rig_at(edit tx, shot_id, number)
-  stages = plans.stages(rig, revision.object, revision.ranges.value)
+  stages = match (revision.object, revision.ranges, revision.changed) {
+    (some(object), some(ranges), none) => plans.stages(rig, object, ranges.value)
+    (none, none, some(changed)) => plans.stages_of_edit(rig, changed.value)
+    else => panic("the database allows no other kind of revision")
+  }
+
   Plan { revision, stages }
 }
