@@ -6,7 +6,7 @@ import ./conflicts
 import ./frames { Frame, Frames }
 import ./meaning { is_harmless, is_sound }
 import ./names { Name }
-import ./plans { Step }
+import ./plans { Stage, Step }
 import ./refusals
 import ./rigs { Attachment, Rig }
 
@@ -20,6 +20,14 @@ pub Cause is Row
 // What the pipeline is told no longer moves as it did: one object over some ranges, or each object
 // whose parent an edit changed.
 pub type Revised = one(Name, List<Frames>) | several(List<Step>)
+
+// The revision's plan, given the rig as that leaves it.
+pub fn Revised.stages(self, rig: Rig) -> List<Stage> {
+  match self {
+    :one(object, ranges) => plans.stages(rig, object, ranges)
+    :several(changed) => plans.stages_of_edit(rig, changed)
+  }
+}
 
 // One revision.
 pub data Change {

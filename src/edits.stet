@@ -1,13 +1,15 @@
-// The route that changes several attachments as one revision.
+// The route that changes several attachments as one revision, or tries that out.
 import json { Json }
 import server/db { Tx }
 import server/http
+import server/row_ids
 import server/verbs { Verbs }
 import ./access { Animator, Bearer }
 import ./attachments { NewAttachment }
 import ./changes { Change }
 import ./frames { Frames }
 import ./history
+import ./plans { Stage }
 import ./rigs { Attachment }
 import ./shots
 
@@ -15,7 +17,7 @@ import ./shots
 const edit_limits = http.Options { max_body: 512 << 10 }
 
 pub fn add_routes(edit router: http.Router<Bearer>) {
-  router.with(edit_limits, group => group.change("POST /shots/:shot_id/edits", save_edit))
+  router.with(edit_limits, group => group.change("POST /shots/:shot_id/edits", edit_shot))
 }
 
 data Retiming { id: Int, frames: Frames }
@@ -24,6 +26,7 @@ data Edit is Json {
   publish: List<NewAttachment> = [],
   retime: List<Retiming> = [],
   withdraw: List<Int> = [],
+  dry_run: Bool = false,
 }
   where 1 <= publish.size + retime.size + withdraw.size <= 100, "must have 1 to 100 items in all",
     Set.of(ids_in(retime, withdraw)).size == retime.size + withdraw.size, "can't give an id twice"
@@ -33,27 +36,52 @@ fn ids_in(retime: [Retiming], withdraw: [Int]) -> List<Int> {
 }
 
 // `revision` is none if the edit only retimed attachments to the frames that they had.
-data Edited { revision: Int?, attachments: List<Attachment> }
-Edited is Json { writes_null = true }
+data Saved { revision: Int?, attachments: List<Attachment> }
+Saved is Json { writes_null = true }
 
-data Outcome { edited: Edited }
+// It's never kept for a repeat, so its names needn't be traced to rows.
+data Tried is Json { attachments: List<Attachment>, stages: List<Stage> }
+Tried is row_ids.Searchable { skip stages }
+
+type Outcome = saved(Saved) | tried(Tried)
 
 Outcome is http.Reply {
   fn respond(take self) -> http.Response {
-    http.json(if @edited.revision is none { 200 } else { 201 }, json.encode(@edited))
+    match self {
+      :saved(saved) => http.json(if saved.revision is none { 200 } else { 201 }, json.encode(saved))
+      :tried(tried) => http.json(200, json.encode(tried))
+    }
   }
 }
 
-fn save_edit(animator: Animator, edit tx: Tx, shot_id: Int, wanted: Edit) -> Outcome {
+fn edit_shot(animator: Animator, edit tx: Tx, shot_id: Int, wanted: Edit) -> Outcome {
+  claim if wanted.dry_run { history.save never called and history.lock never called }
+
+  if wanted.dry_run {
+    tx.rollback()  // Otherwise its idempotency key would be saved.
+    :tried(try_out(edit tx, animator, shot_id, wanted))
+  } else {
+    :saved(save(edit tx, animator, shot_id, wanted))
+  }
+}
+
+fn save(edit tx: Tx, animator: Animator, shot_id: Int, wanted: Edit) -> Saved {
   shot = history.lock(edit tx, animator, shot_id)
   first_id = shots.next_attachment_id(edit tx, shot_id, shot.next_revision)
   change = wanted.change(animator, shot.attachments, first_id)
-  if change.added == change.removed {
-    return Outcome { edited: Edited { revision: none, attachments: change.added } }
-  }
+  if change.added == change.removed { return Saved { revision: none, attachments: change.added } }
 
   history.save(edit tx, animator, shot, change)
-  Outcome { edited: Edited { revision: shot.next_revision, attachments: change.added } }
+  Saved { revision: shot.next_revision, attachments: change.added }
+}
+
+// This takes no lock, so a long plan doesn't hold up the shot's other animators.
+fn try_out(edit tx: Tx, animator: Animator, shot_id: Int, wanted: Edit) -> Tried {
+  revision = shots.find(edit tx, shot_id).last_revision + 1
+  links = shots.current_attachments(edit tx, shot_id)
+  change = wanted.change(animator, links, shots.next_attachment_id(edit tx, shot_id, revision))
+  rig = changes.rig_after(links, change.removed, change.added)
+  Tried { attachments: change.added, stages: change.revised.stages(rig) }
 }
 
 // Fails with the first refusal that applies. The change's attachments are in order of id.

@@ -591,6 +591,7 @@ data Edit is Json {
   publish: List<NewLink> = [],
   retime: List<Retiming> = [],
   withdraw: List<Int> = [],
+  dry_run: Bool = false,
 }
 
 fn hold(child: Name, parent: Name, first: Frame, last: Frame) -> NewLink {
@@ -604,6 +605,8 @@ fn shift(id: Int, first: Frame, last: Frame) -> Retiming {
 fn Edit.send(self, client: TestClient, shot: Str) -> Reply {
   client.post("{shot}/edits", json.encode(self))
 }
+
+fn Edit.dry(self) -> Edit { Edit { ..self, dry_run: true } }
 
 // A line such as "1 cup 1-50, 3 spoon 40-70".
 fn attachments_in(reply: Reply) -> Text {
@@ -650,6 +653,9 @@ test "a cup's handover is moved, tried and turned round, an edit at a time" {
     )
 
     handover = Edit { retime: [shift(1, 1, 55), shift(2, 56, 100)] }
+    tried = handover.dry().send(ann, shot)
+    expect tried.status() == 200 and attachments_in(tried) == "1 cup 1-55, 2 cup 56-100"
+    expect stages_in(tried) == ["cup 51-55", "spoon 51-55"] and last_revision(shot) == 2
     keyed = ann.with_header("idempotency-key", "handover")
     saved = handover.send(keyed, shot)
     expect saved.status() == 201 and saved.int_at("revision") == 3
@@ -680,6 +686,15 @@ test "a cup's handover is moved, tried and turned round, an edit at a time" {
     expect conflicts_in(circle, "circle") == ["78-80 [2, 6, 4, 7, 3]"]
     expect attachments_in(circle)
       == "2 cup 56-100, 3 spoon 40-80, 4 hat 1-100, 6 right 60-100, 7 head 78-90"
+    dry_circle = round.dry().send(ann, shot)
+    expect dry_circle.status() == 409 and dry_circle.body == circle.body
+    clear = Edit { publish: [hold("right", "hat", 60, 100), hold("head", "spoon", 81, 90)] }
+    expect stages_in(clear.dry().send(ann, shot)) == [
+      "head 81-90, right 60-80, right 91-100",
+      "cup 60-80, cup 91-100, hat 81-90",
+      "right 81-90, spoon 60-80",
+      "cup 81-90",
+    ]
 
     crowded =
       Edit { publish: [hold("cup", "tray", 58, 65)], retime: [shift(1, 1, 60)] }.send(ann, shot)
@@ -688,11 +703,13 @@ test "a cup's handover is moved, tried and turned round, an edit at a time" {
     expect attachments_in(crowded) == "1 cup 1-60, 2 cup 56-100, 6 cup 58-65"
 
     expect Edit { withdraw: [3, 4] }.send(ann, shot).status() == 403
+    expect Edit { withdraw: [3, 4] }.dry().send(admin(), shot).status() == 200
     expect Edit { withdraw: [4, 99] }.send(ann, shot).status() == 404
     expect Edit { retime: [shift(3, 1, 2)], withdraw: [3] }.send(ann, shot).status() == 400
     expect ann.post("{shot}/edits", `{}`).status() == 400
     expect Edit { publish: beads(0, 100), withdraw: [3] }.send(ann, shot).status() == 400
     expect Edit { publish: beads(0, 1) }.send(pat, shot).status() == 403
+    expect Edit { publish: beads(0, 1) }.dry().send(pat, shot).status() == 403
     expect pat.get("{shot}/attachments").body == standing
 
     split =
@@ -722,6 +739,7 @@ test "an edit may leave a shot full, but no fuller" {
 
     full = Edit { publish: beads(1_000, 2), withdraw: [1] }.send(ann, shot)
     expect full.status() == 409 and full.text_at("code") == "shot_full"
+    expect Edit { publish: beads(1_000, 2), withdraw: [1] }.dry().send(ann, shot).body == full.body
     expect Edit { publish: [hold("cup", "cup", 1, 1)] }.send(ann, shot).text_at("code") == "circle"
     expect attachments_in(Edit { publish: beads(1_000, 1), withdraw: [1] }.send(ann, shot))
       == "1001 bead 1000 1-9"
@@ -732,6 +750,8 @@ test "an edit's form is judged before its shot and its ids" {
   with_server(() => {
     for body in [
       `{"publish":[],"retime":[],"withdraw":[]}`,
+      `{"dry_run":true}`,
+      `{"withdraw":[1],"dry_run":"true"}`,
       `{"withdraw":[1,1]}`,
       `{"withdraw":["1"]}`,
       `{"withdraw":[1],"retire":[2]}`,
@@ -743,6 +763,20 @@ test "an edit's form is judged before its shot and its ids" {
     }
 
     expect Edit { publish: beads(0, 1) }.send(admin(), "/shots/99").status() == 404
+    expect Edit { publish: beads(0, 1) }.dry().send(admin(), "/shots/99").status() == 404
+  })
+}
+
+test "a dry run doesn't use up its idempotency key, and is worked out afresh each time" {
+  with_server(() => {
+    (keyed, shot) = (add_account("ann").with_header("idempotency-key", "a"), add_shot())
+    wanted = Edit { publish: [hold("cup", "hand", 1, 9)] }
+    expect stages_in(wanted.dry().send(keyed, shot)) == ["cup 1-9"]
+    _ = publish(admin(), shot, "spoon", "cup", Frames(5, 20))
+    expect stages_in(wanted.dry().send(keyed, shot)) == ["cup 1-9", "spoon 5-9"]
+
+    expect wanted.send(keyed, shot).int_at("revision") == 2
+    expect wanted.dry().send(keyed, shot).text_at("code") == "key_reused"
   })
 }
 

@@ -6,7 +6,7 @@ import server/db { Tx }
 import server/http { Created }
 import server/verbs { Verbs }
 import ./access { Animator, Bearer, Reader }
-import ./changes { Cause }
+import ./changes { Cause, Revised }
 import ./frames { Frames }
 import ./history
 import ./names { Name }
@@ -28,6 +28,14 @@ data Revision is Json, Row {
   changed: AsText<List<Step>>?,
   author_id: Int,
   made_at: Moment,
+}
+
+fn Revision.revised(self) -> Revised {
+  match (@object, @ranges, @changed) {
+    (some(object), some(ranges), none) => :one(object, ranges.value)
+    (none, none, some(changed)) => :several(changed.value)
+    else => panic("the database allows no other kind of revision")
+  }
 }
 
 type PageSize = Int where 1 <= it <= 100
@@ -74,12 +82,6 @@ fn find_plan(edit tx: Tx, shot_id: Int, number: Int) -> Plan {
     tx.one<Revision>("select * from {access.revisions(shot_id)} where number = {number}")
   )
 
-  rig = shots.rig_at(edit tx, shot_id, number)
-  stages = match (revision.object, revision.ranges, revision.changed) {
-    (some(object), some(ranges), none) => plans.stages(rig, object, ranges.value)
-    (none, none, some(changed)) => plans.stages_of_edit(rig, changed.value)
-    else => panic("the database allows no other kind of revision")
-  }
-
+  stages = revision.revised().stages(shots.rig_at(edit tx, shot_id, number))
   Plan { revision, stages }
 }
