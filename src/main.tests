@@ -16,7 +16,9 @@ import ./access { Role }
 import ./drivers { Driven, Stretch }
 import ./frames { Frame, Frames }
 import ./model { Prop, SmallFrame, Wish }
-import ./model_shot { Action, Answer, ModelShot, Person, Request }
+import ./model_shot {
+  Action, Answer, Edit, EditWish, ModelShot, NewLink, Person, Request, Retiming,
+}
 import ./names { Name }
 import ./plans { Stage, Step }
 import ./rigs { Attachment }
@@ -584,16 +586,6 @@ test "only its author or the staff change an attachment, and only in its own sho
 
 // ## Edits
 
-data NewLink { child: Name, parent: Name, frames: Frames }
-data Retiming { id: Int, frames: Frames }
-
-data Edit is Json {
-  publish: List<NewLink> = [],
-  retime: List<Retiming> = [],
-  withdraw: List<Int> = [],
-  dry_run: Bool = false,
-}
-
 fn hold(child: Name, parent: Name, first: Frame, last: Frame) -> NewLink {
   NewLink { child, parent, frames: Frames(first, last) }
 }
@@ -846,6 +838,7 @@ fn decoded<T: Json + Owned>(reply: Reply, status: Int) -> T {
 
 fn failure_in(reply: Reply) -> Answer? {
   match reply.status() {
+    400 => :bad_form
     403 => :forbidden
     404 => :not_found
     409 => :refused(decoded(reply, 409))
@@ -860,6 +853,7 @@ fn Scene.call(self, who: Person, request: Request) -> Reply {
       publish(client, @shot, wish.child.name, wish.parent.name, model.between(wish.ends))
     :retime(id, frames) => retime(client, @shot, id, frames)
     :withdraw(id) => client.delete("{@shot}/attachments/{id}")
+    :edited(wanted) => wanted.send(client, @shot)
     :revise(prop, ranges) => revise(client, @shot, prop.name, ranges)
     :list_attachments => client.get("{@shot}/attachments")
     :timeline(prop, frames) =>
@@ -879,6 +873,9 @@ fn Scene.answer(self, who: Person, request: Request) -> Answer {
       expect reply.status() == 204
       :withdrawn
     }
+    :edited(wanted) if wanted.dry_run => :tried(decoded(reply, 200))
+    :edited(_) =>
+      :edited(decoded(reply, if reply.json_at("revision") == "null" { 200 } else { 201 }))
     :revise(_, _) => :plan(decoded(reply, 201))
     :list_attachments => :listing(decoded(reply, 200))
     :timeline(_, _) => :timeline(decoded(reply, 200))
@@ -919,6 +916,24 @@ test "every answer in a shot's history agrees with the model" (wishes: Wishes, a
 
     scene.compare_everything(edit expected)
     other.compare_everything(edit expected_other)
+  })
+}
+
+type Edits = List<(Person, EditWish)> where it.size <= 8
+
+// Each edit is tried and then sent, so both are compared with the model's one answer.
+test "every answer in a history of edits agrees with the model" (wishes: Wishes, edits: Edits) {
+  with_server(() => {
+    scene = set_scene()
+    var expected = ModelShot {}
+    for (who, wish) in wishes { scene.compare(edit expected, who, :publish(wish)) }
+    for (who, wish) in edits {
+      wanted = expected.edit_for(wish)
+      scene.compare(edit expected, who, :edited(wanted.dry()))
+      scene.compare(edit expected, who, :edited(wanted))
+    }
+
+    scene.compare_everything(edit expected)
   })
 }
 

@@ -1,12 +1,12 @@
 // What the whole server should answer about one shot, by the slow model.
 import json { Json }
 import ./changes { Cause }
-import ./conflicts { Conflict, Reason }
+import ./conflicts { Conflict, Reason, Refusal }
 import ./drivers { Driven, Stretch }
 import ./frames { Frames }
 import ./model { Prop, SmallFrame, Wish }
 import ./names { Name }
-import ./plans { Stage }
+import ./plans { Stage, Step }
 import ./rigs { Attachment }
 
 pub table Person | account_id: Int {
@@ -15,10 +15,21 @@ pub table Person | account_id: Int {
   bo             | 3
 }
 
+pub data NewLink { child: Name, parent: Name, frames: Frames }
+pub data Retiming { id: Int, frames: Frames }
+
+pub data Edit is Json {
+  publish: List<NewLink> = [],
+  retime: List<Retiming> = [],
+  withdraw: List<Int> = [],
+  dry_run: Bool = false,
+}
+
 pub type Request =
   | publish(Wish)
   | retime(id: Int, Frames)
   | withdraw(id: Int)
+  | edited(Edit)
   | revise(Prop, List<Frames>)
   | list_attachments
   | timeline(Prop, Frames)
@@ -30,8 +41,9 @@ pub type Request =
 pub data Revision is Json {
   number: Int,
   cause: Cause,
-  object: Name,
-  ranges: List<Frames>,
+  object: Name? = none,
+  ranges: List<Frames>? = none,
+  changed: List<Step>? = none,
   author_id: Int,
 }
 
@@ -40,12 +52,17 @@ pub data Feed is Json { items: List<Revision>, last_revision: Int }
 pub data Listing is Json { revision: Int, items: List<Attachment> }
 pub data Timeline is Json { revision: Int, stretches: List<Stretch> }
 pub data FrameView is Json { revision: Int, objects: List<Driven> }
+pub data Edited is Json { revision: Int?, attachments: List<Attachment> }
+pub data Tried is Json { attachments: List<Attachment>, stages: List<Stage> }
 pub data Report is Json { code: Reason, conflicts: List<Conflict>, attachments: List<Attachment> }
 
 pub type Answer =
   | saved(Attachment)
   | withdrawn
+  | edited(Edited)
+  | tried(Tried)
   | refused(Report)
+  | bad_form
   | forbidden
   | not_found
   | listing(Listing)
@@ -54,14 +71,14 @@ pub type Answer =
   | feed(Feed)
   | plan(Plan)
 
-// The attachments that stand now, and each revision so far.
-pub data ModelShot { links: List<Attachment> = [], history: List<Plan> = [] }
+// The attachments that stand now, each revision so far, and each id that has been used.
+pub data ModelShot { links: List<Attachment> = [], history: List<Plan> = [], ids: List<Int> = [] }
 
 pub fn ModelShot.answer(edit self, who: Person, request: Request) -> Answer {
   revision = @history.size
   match request {
     :publish(wish) => {
-      new = Attachment { ..wish.attachment(revision + 1), author_id: who.account_id }
+      new = Attachment { ..wish.attachment(@new_id([])), author_id: who.account_id }
       @try_to_save(who, :attached, new)
     }
     :retime(id, frames) => {
@@ -75,6 +92,7 @@ pub fn ModelShot.answer(edit self, who: Person, request: Request) -> Answer {
       @change_to(who, :withdrawn, @links.filter(link => link.id != id))
       :withdrawn
     }
+    :edited(wanted) => @answer_edit(who, wanted)
     :revise(prop, ranges) => {
       @record(who, :moved, prop.name, ranges, model.plan(@links, prop.name, ranges))
       :plan(@history[revision])
@@ -97,13 +115,59 @@ fn Person.may_change(self, link: Attachment) -> Bool {
 
 fn ModelShot.find(self, id: Int) -> Attachment? { @links.first_where(link => link.id == id) }
 
+// `given` has the attachments that the same revision has numbered already.
+fn ModelShot.new_id(self, given: [Attachment]) -> Int {
+  highest = (@ids + given.map(link => link.id)).max() else 0
+  max(@history.size + 1, highest + 1)
+}
+
+fn ModelShot.answer_edit(edit self, who: Person, wanted: Edit) -> Answer {
+  named = wanted.retime.map(each => each.id) + wanted.withdraw
+  if named.is_empty() and wanted.publish.is_empty() { return :bad_form }
+  if named.any(id => named.count(other => other == id) > 1) { return :bad_form }
+  if named.any(id => @find(id) is none) { return :not_found }
+  if @links.any(link => named.has(link.id) and not who.may_change(link)) { return :forbidden }
+
+  var after = @links.filter(link => not wanted.withdraw.has(link.id))
+  for edit link in after {
+    if wanted.retime.first_where(each => each.id == link.id) is some(retiming) {
+      link.frames = retiming.frames
+    }
+  }
+
+  for new in wanted.publish {
+    NewLink { child, parent, frames } = new
+    after.push(Attachment { id: @new_id(after), child, parent, frames, author_id: who.account_id })
+  }
+
+  if model.refusal_of_all(after) is some(refusal) { return refused(refusal, after) }
+
+  attachments = after.filter(link => named.has(link.id) or not @ids.has(link.id))
+  stages = model.plan_between(@links, after)
+  if wanted.dry_run { return :tried(Tried { attachments, stages }) }
+  if after == @links { return :edited(Edited { revision: none, attachments }) }
+
+  (number, changed) = (@history.size + 1, model.changed(@links, after))
+  revision = Revision { number, cause: :edited, changed, author_id: who.account_id }
+  @history.push(Plan { revision, stages })
+  @stand(after)
+  :edited(Edited { revision: number, attachments })
+}
+
+fn refused(refusal: Refusal, links: [Attachment]) -> Answer {
+  conflicts = refusal.conflicts
+  attachments = links.filter(link => conflicts.any(each => each.attachment_ids.has(link.id)))
+  :refused(Report { code: refusal.reason, conflicts, attachments })
+}
+
+fn ModelShot.stand(edit self, take links: List<Attachment>) {
+  for link in links { @ids.push_unique(link.id) }
+  @links = links
+}
+
 fn ModelShot.try_to_save(edit self, who: Person, cause: Cause, new: Attachment) -> Answer {
   others = @links.filter(link => link.id != new.id)
-  if model.refusal(others, new) is some(refusal) {
-    conflicts = refusal.conflicts
-    attachments = others.filter(link => conflicts.any(each => each.attachment_ids.has(link.id)))
-    return :refused(Report { code: refusal.reason, conflicts, attachments })
-  }
+  if model.refusal(others, new) is some(refusal) { return refused(refusal, others) }
 
   @change_to(who, cause, (others + [new]).sorted_by(link => link.id))
   :saved(new)
@@ -121,7 +185,7 @@ fn ModelShot.change_to(edit self, who: Person, cause: Cause, take links: List<At
   })
 
   @record(who, cause, object, switched.map(run => run.0), stages)
-  @links = links
+  @stand(links)
 }
 
 fn ModelShot.record(
@@ -144,22 +208,50 @@ type Ends = (SmallFrame, SmallFrame)
 // A generated id would seldom exist, so this picks one of the attachments published so far.
 type Pick = Int where 0 <= it <= 7
 
-pub type Action = publish(Wish) | retime(Pick, Ends) | withdraw(Pick) | revise(Prop, Ends, Ends?)
+pub type Item = publish(Wish) | retime(Pick, Ends) | keep(Pick) | withdraw(Pick)
+pub type EditWish = List<Item> where it.size <= 4
+
+pub type Action =
+  | publish(Wish)
+  | retime(Pick, Ends)
+  | withdraw(Pick)
+  | edited(EditWish, is_dry: Bool)
+  | revise(Prop, Ends, Ends?)
 
 pub fn ModelShot.request_for(self, action: Action) -> Request {
   match action {
     :publish(wish) => :publish(wish)
     :retime(pick, ends) => :retime(@picked_id(pick), model.between(ends))
     :withdraw(pick) => :withdraw(@picked_id(pick))
+    :edited(wish, dry_run) => :edited(Edit { ..@edit_for(wish), dry_run })
     :revise(prop, ends, none) => :revise(prop, [model.between(ends)])
     :revise(prop, ends, some(more)) => :revise(prop, [model.between(ends), model.between(more)])
   }
 }
 
+pub fn ModelShot.edit_for(self, wish: EditWish) -> Edit {
+  var wanted = Edit {}
+  for item in wish {
+    match item {
+      :publish(new) => {
+        frames = model.between(new.ends)
+        wanted.publish.push(NewLink { child: new.child.name, parent: new.parent.name, frames })
+      }
+      :retime(pick, ends) =>
+        wanted.retime.push(Retiming { id: @picked_id(pick), frames: model.between(ends) })
+      :keep(pick) => if @find(@picked_id(pick)) is some(link) {
+        wanted.retime.push(Retiming { id: link.id, frames: link.frames })
+      }
+      :withdraw(pick) => wanted.withdraw.push(@picked_id(pick))
+    }
+  }
+
+  wanted
+}
+
 // It may have been withdrawn since.
 fn ModelShot.picked_id(self, pick: Pick) -> Int {
-  published = @history.filter(plan => plan.revision.cause == :attached)
-  if published.is_empty() { 1 } else { published[pick % published.size].revision.number }
+  if @ids.is_empty() { 1 } else { @ids[pick % @ids.size] }
 }
 
 // Asks for all that there is to know about the shot.
