@@ -772,6 +772,34 @@ test "a dry run doesn't use up its idempotency key, and is worked out afresh eac
   })
 }
 
+test "shots, ids and plans from before edits are kept" {
+  older = database.Migrations.steps[..12]
+  inserts: [Sql] = [
+    "insert into shot (name, last_revision) values ('balcony', 3)",
+    """
+      insert into revision (shot_id, number, cause, object, ranges, author_id) values
+        (1, 1, 'attached', 'cup', '[\{"first":1,"last":9}]', 1),
+        (1, 2, 'attached', 'hand', '[\{"first":5,"last":20}]', 1),
+        (1, 3, 'withdrawn', 'hand', '[\{"first":5,"last":20}]', 1)
+      """,
+    """
+      insert into attachment (shot_id, id, since, until, child, parent, first_frame, last_frame, author_id)
+      values (1, 1, 1, null, 'cup', 'hand', 1, 9, 1), (1, 2, 2, 3, 'hand', 'arm', 5, 20, 1)
+      """,
+  ]
+
+  test_db.run(main, older, inserts: inserts, () => {
+    wanted = Edit {
+      publish: [hold("cup", "tray", 7, 9), hold("hat", "head", 1, 2)],
+      retime: [shift(1, 1, 6)],
+    }
+
+    expect attachments_in(wanted.send(admin(), "/shots/1")) == "1 cup 1-6, 4 cup 7-9, 5 hat 1-2"
+    expect [1, 2, 3, 4].map(number => stages_in(admin().get("/shots/1/revisions/{number}")))
+      == [["cup 1-9"], ["hand 5-20", "cup 5-9"], ["hand 5-20", "cup 5-9"], ["cup 7-9, hat 1-2"]]
+  })
+}
+
 // ## Roles
 
 fn set_up_crew(name: Str) -> Customer {
@@ -962,6 +990,35 @@ test "whatever fails, a retried retiming and withdrawal are each saved once, and
   })
 }
 
+test "whatever fails, an edit is seen whole or not at all, and a retry saves it once" {
+  set_time_limit(3m)
+  with_server(() => {
+    scene = set_scene()
+    var expected = ModelShot {}
+    opening = Edit { publish: [hold("cup", "hand", 0, 5), hold("arm", "rail", 3, 9)] }
+    scene.compare(edit expected, :ann, :edited(opening))
+    var untouched = copy expected
+
+    keyed = scene.with_key("a")
+    handover = Request.edited(Edit {
+      publish: [hold("cup", "arm", 3, 9), hold("hand", "cup", 4, 5)],
+      retime: [shift(1, 0, 2)],
+      withdraw: [2],
+    })
+
+    simulate(() => { _ = keyed.call(:ann, handover) })
+
+    reply = expected.answer(:ann, handover)
+    questions = [Request.list_attachments, :feed(0), :plan(2)]
+    whole = questions.map(question => expected.answer(:bo, question))
+    seen = questions.map(question => scene.answer(:bo, question))
+    expect seen == whole or seen == questions.map(question => untouched.answer(:bo, question))
+
+    expect keyed.answer(:ann, handover) == reply
+    expect questions.map(question => scene.answer(:bo, question)) == whole
+  })
+}
+
 fn Scene.with_key(self, key: Str) -> Scene {
   Scene { ..self, clients: @clients.map(client => client.with_header("idempotency-key", key)) }
 }
@@ -1037,6 +1094,32 @@ test "any two changes that get in each other's way are taken one at a time" {
       [(:ann, rivals[one])],
       [(:admin, rivals[other])],
     ]))
+  })
+}
+
+test "nobody sees part of an edit, or changes the shot in the middle of one" {
+  set_time_limit(3m)
+  swap = Edit {
+    publish: [hold("rail", "cart", 0, 9), hold("cart", "arm", 0, 9)],
+    retime: [shift(1, 4, 9), shift(2, 0, 3)],
+  }
+
+  rival: Request = each(
+    :edited(swap),
+    :edited(swap.dry()),
+    :edited(Edit { publish: [hold("hand", "rail", 4, 5)], withdraw: [3] }),
+    :edited(Edit { publish: [hold("hand", "rail", 4, 5)] }),  // Together they'd close a circle.
+    wish_for(:hand, :rail, 3, 3),  // This takes an id, and frames that the edit wants.
+    :withdraw(2),
+    :list_attachments,
+  )
+
+  with_server(() => {
+    scene = set_scene()
+    var expected = ModelShot {}
+    opening = [hold("cup", "hand", 0, 2), hold("hand", "cup", 7, 9), hold("arm", "cup", 0, 9)]
+    scene.compare(edit expected, :ann, :edited(Edit { publish: opening }))
+    simulate(only: [], () => scene.race(expected, [[(:ann, :edited(swap))], [(:admin, rival)]]))
   })
 }
 
