@@ -146,7 +146,7 @@ fn unmatched(links: [Attachment], rig: Rig) -> List<Step> {
   links.flat_map(link => {
     alike = rig.with_child(link.child).filter(other => other.parent == link.parent)
     parts = link.frames.without(alike.map(other => other.frames))
-    parts.map(frames => Step { object: link.child, frames })
+    parts.map(frames => Step { object: rig.share(link.child), frames })
   })
 }
 

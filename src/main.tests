@@ -467,7 +467,7 @@ test "drivers are found by object and by frame" {
 
 // A line such as "cup 1-5, hat 3-9".
 fn line_for(steps: [Step]) -> Text {
-  steps.map(step => "{step.object} {step.frames.first}-{step.frames.last}").join(", ")
+  steps.map(step => "{step.object.value} {step.frames.first}-{step.frames.last}").join(", ")
 }
 
 fn stages_in(reply: Reply) -> List<Text> {

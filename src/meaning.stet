@@ -60,7 +60,7 @@ pub spec fn moves_with(links: [Attachment], object: Str, leader: Str, frame: Int
 
 pub spec fn recomputes(steps: [Step], object: Str, frame: Int) -> Bool {
   any step in steps {
-    step.object == object and step.frames.first <= frame <= step.frames.last
+    step.object.value == object and step.frames.first <= frame <= step.frames.last
   }
 }
 
@@ -74,7 +74,7 @@ pub spec fn is_below(
 ) -> Bool {
   any step in steps {
     step.frames.first <= frame <= step.frames.last
-      and follows(links, object, step.object, frame, distance)
+      and follows(links, object, step.object.value, frame, distance)
   }
 }
 

@@ -159,7 +159,7 @@ fn staged(stage_of: fn(Str, Frame) -> Int?) -> List<List<Step>> {
   var stages = List.filled(Prop.all.size, List<Step>())
   for prop in Prop.all.sorted_by(each => each.name) {
     for (frames, stage) in runs<Int>(frame => stage_of(prop.name, frame)) {
-      stages[stage].push(Step { object: prop.name, frames })
+      stages[stage].push(Step { object: Frozen.of(prop.name), frames })
     }
   }
 

@@ -176,7 +176,7 @@ fn ModelShot.try_to_save(edit self, who: Person, cause: Cause, new: Attachment) 
 // The revision's object and frames are read from its plan, which isn't told what was changed.
 fn ModelShot.change_to(edit self, who: Person, cause: Cause, take links: List<Attachment>) {
   stages = model.plan_between(@links, links)
-  object = stages[0][0].object
+  object = stages[0][0].object.value
 
   // Frames that are gained and frames that are lost are separate ranges, even if they touch.
   switched = model.runs<Bool>(frame => {

@@ -9,7 +9,8 @@ import ./meaning { includes, is_active, is_below, is_reached, is_sound, moves_wi
 import ./names { Name }
 import ./rigs { Attachment, Rig }
 
-pub data Step is Json { object: Name, frames: Frames }
+// A plan may have each name a thousand times, so its steps share them.
+pub data Step is Json { object: Frozen<Name>, frames: Frames }
 
 // Steps that only depend on earlier stages, in order of object and then of frame.
 pub type Stage = List<Step>
@@ -50,7 +51,7 @@ pub fn stages(rig: Rig, revised: Name, ranges: [Frames]) -> List<Stage> {
 
   claim if is_sound(rig.attachments) { is_in_order(result, rig.attachments) }
 
-  stages_below(rig, ranges.map(frames => Step { object: revised, frames }))
+  stages_below(rig, ranges.map(frames => Step { object: rig.share(revised), frames }))
 }
 
 // The plan for an edit, which changed the parents of these steps' objects. One that now follows
@@ -92,13 +93,13 @@ fn stages_below(rig: Rig, tops: [Step]) -> List<Stage> {
 
 // The parts of the steps on which their objects follow none of the others.
 fn topmost(rig: Rig, changed: [Step]) -> List<Step> {
-  objects = Set.of(changed.map(step => step.object))
+  objects = Set.of(changed.map(step => step.object.value))
   var covered = List<Step>(), level = copy changed, depth = 0
   while not level.is_empty() {
     if depth > rig.attachments.size { rigs.give_up(rig) }
 
     below = merged(followers(rig, level))
-    covered.append(below.filter(step => objects.has(step.object)))
+    covered.append(below.filter(step => objects.has(step.object.value)))
 
     // What's under a changed object is found from there, so that nothing is visited twice.
     level = without(below, changed)
@@ -148,7 +149,7 @@ fn followers(rig: Rig, steps: [Step]) -> List<Step> {
       recomputes(found, object, frame) == has_parent_in(steps[..at], rig.attachments, object, frame)
     }
 
-    held = rig.with_parent(step.object)
+    held = rig.with_parent(step.object.value)
     for link_at, link in held {
       invariant every object: Name, frame: Frame {
         recomputes(found, object, frame)
@@ -157,7 +158,7 @@ fn followers(rig: Rig, steps: [Step]) -> List<Step> {
       }
 
       frames = link.frames.overlap(step.frames) else continue
-      found.push(Step { object: link.child, frames })
+      found.push(Step { object: rig.share(link.child), frames })
     }
   }
 
@@ -170,7 +171,7 @@ pub fn merged(take steps: List<Step>) -> Stage {
     recomputes(result, object, frame) == recomputes(old steps, object, frame)
   }
 
-  steps.sort_by(step => (step.object[..], step.frames.first))
+  steps.sort_by(step => (step.object.value[..], step.frames.first))
   var stage = Stage()
   for at, step in steps {
     invariant every object: Name, frame: Frame {
@@ -191,9 +192,9 @@ pub fn merged(take steps: List<Step>) -> Stage {
 
 // The parts of the steps that aren't among the cuts.
 fn without(steps: [Step], cuts: [Step]) -> List<Step> {
-  by_object = cuts.group_by(cut => cut.object)
+  by_object = cuts.group_by(cut => cut.object.value)
   steps.flat_map(step => {
-    own = by_object.get(step.object) else return [step]
+    own = by_object.get(step.object.value) else return [step]
     step.frames.without(own.map(cut => cut.frames)).map(frames => Step { ..step, frames })
   })
 }

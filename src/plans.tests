@@ -2,7 +2,7 @@ import ./frames { Frame }
 import ./model { Prop, SmallFrame, Wish, attach }
 
 fn redo(object: Name, first: Frame, last: Frame) -> Step {
-  Step { object, frames: Frames(first, last) }
+  Step { object: Frozen.of(object), frames: Frames(first, last) }
 }
 
 test "a revision narrows on its way down, and never goes up" {
@@ -53,7 +53,7 @@ test "publishing or withdrawing recomputes just what then follows another chain"
       for frame in model.whole_shot.first..=model.whole_shot.last {
         is_stale = model.chain(links, prop.name, frame) != model.chain(others, prop.name, frame)
         expect is_stale == plan.any(
-          stage => stage.any(step => step.object == prop.name and step.frames.has(frame))
+          stage => stage.any(step => step.object.value == prop.name and step.frames.has(frame))
         )
       }
     }

@@ -25,7 +25,9 @@ pub type Rig {
   pub readonly attachments: List<Attachment>,
   by_child: Map<Name, List<Attachment>>,
   by_parent: Map<Name, List<Attachment>>,
+  shared_names: Map<Name, Frozen<Name>>,
 }
+  claim every name, shared in @shared_names { shared.value == name }
   claim every link in @attachments { @by_child.get(link.child) is some(group) and group.has(link) }
   claim every child, group in @by_child {
     every link in group { link.child == child and @attachments.has(link) }
@@ -40,7 +42,15 @@ pub type Rig {
 pub fn Rig.new(take attachments: List<Attachment>) -> Rig {
   by_child = attachments.group_by(link => link.child)
   by_parent = attachments.group_by(link => link.parent)
-  Rig { attachments, by_child, by_parent }
+  shared_names = Map.of(attachments, link => (copy link.child, Frozen.of(link.child)))
+  Rig { attachments, by_child, by_parent, shared_names }
+}
+
+// The same name, without another copy of its text if it's a child's.
+pub fn Rig.share(self, name: Name) -> Frozen<Name> {
+  claim result.value == name
+
+  @shared_names.get(name) else Frozen.of(name)
 }
 
 pub fn Rig.with_child(self, child: Name) -> [Attachment] {
