@@ -49,7 +49,7 @@ fn find_bearer(take hash: [u8; 32]) -> auth.LookupResult<Bearer> {
 fn id_of(bearer: Bearer) -> Text { "{bearer.account_id}" }
 
 // A caller who has at least this rank, and whose token still stands.
-pub check Admitted<least> { pub account_id: Int, rank: Int }
+pub check Admitted<least> { pub account_id: Int, rank: Int, token_hash: [u8; 32]? }
 
 // Each takes in the roles above it too.
 pub type Reader = Admitted<0>
@@ -64,12 +64,18 @@ pub Admitted<least> is verbs.Caller<Bearer> {
   // `sign_in` ran when the headers arrived, and a client can hold the body back. So the token is
   // looked up again in the request's own transaction.
   fn admit(take by: http.SignedIn<Bearer>, _given: (), edit tx: Tx) -> Admitted<least> {
-    if by.id.token_hash is some(hash)
-        and tx.one<Int>("select id from {Accounts.rows()} where token_hash = {hash}") is none {
-      fail error.new(401, "sign in to do this")
-    }
+    check_token(edit tx, by.id.token_hash)
+    Admitted { account_id: by.id.account_id, rank: by.role, token_hash: by.id.token_hash }
+  }
+}
 
-    Admitted { account_id: by.id.account_id, rank: by.role }
+// A stream's handler reads in a later transaction than the one that admitted its caller.
+pub fn admit_again(edit tx: Tx, reader: Reader) { check_token(edit tx, reader.token_hash) }
+
+fn check_token(edit tx: Tx, token_hash: [u8; 32]?) {
+  if token_hash is some(hash)
+      and tx.one<Int>("select id from {Accounts.rows()} where token_hash = {hash}") is none {
+    fail error.new(401, "sign in to do this")
   }
 }
 

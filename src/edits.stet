@@ -13,8 +13,9 @@ import ./plans { Stage }
 import ./rigs { Attachment }
 import ./shots
 
-// The largest edit has 200 names of 200 bytes, and JSON can spend six bytes on each of those.
-const edit_limits = http.Options { max_body: 512 << 10 }
+// The largest edit has 200 names of 200 bytes, and JSON can spend six bytes on each of those. A dry
+// run's reply is held whole, and the longest that we know of takes about 630 MB.
+const edit_limits = http.Options { max_body: 512 << 10, memory: 1 << 30 }
 
 pub fn add_routes(edit router: http.Router<Bearer>) {
   router.with(edit_limits, group => group.change("POST /shots/:shot_id/edits", edit_shot))

@@ -11,11 +11,12 @@ import ./frames { Frames }
 import ./history
 import ./names { Name }
 import ./plans { Stage, Step }
+import ./rigs { Rig }
 import ./shots
 
 pub fn add_routes(edit router: http.Router<Bearer>) {
   router.query("GET /shots/:shot_id/revisions", list_revisions)
-  router.query("GET /shots/:shot_id/revisions/:number", show_plan)
+  router.stream("GET /shots/:shot_id/revisions/:number", send_plan)
   router.change_then("POST /shots/:shot_id/revisions", revise, show_revised)
 }
 
@@ -66,22 +67,43 @@ fn revise(
   http.Noted { note: (), reply: RevisionKey { shot_id, number } }
 }
 
-// This runs after the commit, so a long plan doesn't hold up the shot's other animators.
-fn show_revised(_: Animator, edit tx: Tx, key: RevisionKey) -> Created<Plan>? {
-  Created(find_plan(edit tx, key.shot_id, key.number))
-}
-
 data Plan is Json { revision: Revision, stages: List<Stage> }
 
-fn show_plan(_: Reader, edit tx: Tx, shot_id: Int, number: Int) -> Plan {
-  find_plan(edit tx, shot_id, number)
+// This runs after the commit, so a long plan doesn't hold up the shot's other animators.
+fn show_revised(_: Animator, edit tx: Tx, key: RevisionKey) -> Created<Plan>? {
+  (revision, rig) = find_with_rig(edit tx, key.shot_id, key.number)
+  stages = revision.revised().stages(rig)
+  Created(Plan { revision, stages })
 }
 
-fn find_plan(edit tx: Tx, shot_id: Int, number: Int) -> Plan {
+// Sends a Plan a step at a time, since an edit's may be too long to hold in memory as JSON.
+fn send_plan(reader: Reader, edit out: http.Stream, shot_id: Int, number: Int) {
+  (revision, rig) = db.snapshot(tx => {
+    access.admit_again(edit tx, reader)
+    find_with_rig(edit tx, shot_id, number)
+  })
+
+  stages = revision.revised().stages(rig)
+  out.send_with(http.json(200, ""), to => {
+    to.add(`{"revision":` + json.encode(revision) + `,"stages":[`)
+    for stage_at, stage in stages {
+      to.add(if stage_at == 0 { "[" } else { ",[" })
+      for at, step in stage {
+        if at > 0 { to.add(",") }
+        to.add(json.encode(step))
+      }
+
+      to.add("]")
+    }
+
+    to.add(`]}`)
+  })
+}
+
+fn find_with_rig(edit tx: Tx, shot_id: Int, number: Int) -> (Revision, Rig) {
   revision = error.found(
     tx.one<Revision>("select * from {access.revisions(shot_id)} where number = {number}")
   )
 
-  stages = revision.revised().stages(shots.rig_at(edit tx, shot_id, number))
-  Plan { revision, stages }
+  (revision, shots.rig_at(edit tx, shot_id, number))
 }

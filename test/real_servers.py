@@ -12,6 +12,7 @@ from concurrent.futures import ThreadPoolExecutor
 
 TOKEN = "the-admin-token-for-this-script"
 PORTS = [int(os.environ["PORT"]), int(os.environ["PORT"]) + 1]
+SMALL = 1  # This copy only has the memory that README.md says is enough for any saved plan.
 
 
 def call(method, path, body=None, copy=0, token=TOKEN):
@@ -105,9 +106,16 @@ def animate(shot, seed, turns=40):
         standing = call("GET", f"{shot}/attachments", copy=copy)[1]["items"]
         chains(standing)
         ends = sorted(rng.choices(FRAMES, k=2))
-        kind = rng.choice(["publish", "retime", "retime", "withdraw"]) if len(standing) > 3 else "publish"
+        kind = rng.choice(["publish", "retime", "retime", "withdraw", "edit", "edit"]) if len(standing) > 3 else "publish"
         if kind == "publish":
             status, reply = call("POST", f"{shot}/attachments", link(*rng.sample(PROPS, 2), *ends), copy)
+        elif kind == "edit":
+            retimed, withdrawn = rng.sample(standing, 2)
+            status, reply = call("POST", f"{shot}/edits", {
+                "publish": [link(withdrawn["child"], rng.choice(PROPS), **withdrawn["frames"])],
+                "retime": [{"id": retimed["id"], "frames": frames(*ends)}],
+                "withdraw": [withdrawn["id"]],
+            }, copy)
         else:
             path = f"{shot}/attachments/{rng.choice(standing)['id']}"
             method, tail, body = ("PUT", "/frames", frames(*ends)) if kind == "retime" else ("DELETE", "", None)
@@ -119,6 +127,7 @@ def animate(shot, seed, turns=40):
             "publish": (201, "circle", "already_attached"),
             "retime": (200, 404, "circle", "already_attached"),
             "withdraw": (204, 404),
+            "edit": (201, 404, "circle", "already_attached"),
         }[kind], (kind, status, reply)
 
 
@@ -151,7 +160,7 @@ def follow_while_animators_work(animators=8):
 
     for each in work:
         each.result()
-    assert {plan["revision"]["cause"] for plan in plans} == {"attached", "retimed", "withdrawn"}
+    assert {plan["revision"]["cause"] for plan in plans} == {"attached", "retimed", "withdrawn", "edited"}
     for plan in plans:
         assert expect(200, "GET", f"{shot}/revisions/{plan['revision']['number']}") == plan
 
@@ -274,9 +283,73 @@ def ask_for_the_longest_plan(depth=549):
     assert plan["stages"][1:] == [[{"object": name, "frames": cut} for cut in cuts] for name in chain]
 
 
+def publish_in_edits(shot, links):
+    """Returns their ids."""
+    edits = [{"publish": links[at:at + 100]} for at in range(0, len(links), 100)]
+    return [each["id"] for edit in edits for each in expect(201, "POST", f"{shot}/edits", edit)["attachments"]]
+
+
+def send_the_largest_edits():
+    """Every name is as long as allowed, and the refusals have as many conflicts as can be."""
+    shot = add_shot("crowded")
+    cup, hand, tray = (letter * 100 for letter in "éèê")
+    publish_in_edits(shot, [link(cup, hand, 2 * i, 2 * i) for i in range(1000)])
+    refused = expect(409, "POST", f"{shot}/edits", {"publish": [link(cup, tray, 0, 2000)] * 100})
+    assert len(refused["conflicts"]) == 100 * 1000 + 100 * 99 // 2 and len(refused["attachments"]) == 1100
+
+    # Each lift closes a circle round a long chain, and the edit's other attachments hang from it.
+    shot = add_shot("knotted")
+    chain = [str(i).rjust(200, '"') for i in range(600)]
+    lifts = [frames(2 * i, 2 * i) for i in range(500)]
+    publish_in_edits(shot, [link(chain[i + 1], chain[i], 0, 1000) for i in range(500)])
+    publish_in_edits(shot, [link(chain[0], "crane", **lift) for lift in lifts])
+    closing = [link(name, chain[500], 0, 1000) for name in ["crane"] + chain[501:]]
+    refused = expect(409, "POST", f"{shot}/edits", {"publish": closing})
+    assert [each["frames"] for each in refused["conflicts"]] == lifts
+    assert {len(each["attachment_ids"]) for each in refused["conflicts"]} == {502}
+
+
+def ask_for_the_longest_plan_of_an_edit(lifts=403, retimed=97):
+    """A chain hangs from a hook, and changes stage at each end of a lift or of a retiming's frames."""
+    shot = add_shot("longest edit")
+    crane, mast, arm, hook = (name.rjust(200, '"') for name in ("crane", "mast", "arm", "hook"))
+    rope = [hook] + [f"rope {i}".rjust(200, '"') for i in range(retimed)]
+    chain = [str(i).rjust(200, '"') for i in range(1000 - lifts - retimed - 1)]
+    middle = -10**9 + 5000
+    whole = frames(middle - 2000, middle + 2000)
+
+    def span(reach):
+        return frames(middle - reach, middle + 2 * lifts + reach)
+
+    ids = publish_in_edits(shot, [
+        link(crane, mast, **whole),
+        *(link(rope[i + 1], rope[i], **span(2 * i + 2)) for i in range(retimed)),
+        *(link(arm, crane, middle + 2 * i, middle + 2 * i) for i in range(lifts)),
+        *(link(chain[i + 1], chain[i], **whole) for i in range(len(chain) - 1)),
+    ])
+    edit = {
+        "publish": [link(hook, arm, **whole), link(chain[0], rope[-1], **whole)],
+        "retime": [{"id": ids[i + 1], "frames": span(2 * i + 1)} for i in range(retimed)],
+        "withdraw": [ids[0]],
+    }
+
+    tried = expect(200, "POST", f"{shot}/edits", {**edit, "dry_run": True})["stages"]
+    number = expect(201, "POST", f"{shot}/edits", edit)["revision"]
+    status, plan = call("GET", f"{shot}/revisions/{number}", copy=SMALL)
+    assert status == 200 and plan["stages"] == tried
+
+    # The end of the chain is recomputed once on every frame.
+    cuts = sorted((*step["frames"].values(),) for stage in tried for step in stage if step["object"] == chain[-1])
+    assert [first for first, _ in cuts] + [whole["last"] + 1] == [whole["first"]] + [last + 1 for _, last in cuts]
+    assert len(cuts) == 2 * lifts + 4 * retimed + 1
+    assert sum(map(len, tried)) > 685_000
+
+
 servers = [
-    subprocess.Popen([os.environ["PROGRAM"]], env={**os.environ, "PORT": str(port), "ADMIN_TOKEN": TOKEN})
-    for port in PORTS
+    subprocess.Popen([os.environ["PROGRAM"]], env={
+        **os.environ, "PORT": str(port), "ADMIN_TOKEN": TOKEN, **({"STET_MEMORY": "256M"} if copy == SMALL else {}),
+    })
+    for copy, port in enumerate(PORTS)
 ]
 try:
     for copy in range(len(servers)):
@@ -288,6 +361,8 @@ try:
     race_to_issue_tokens()
     fill_a_shot()
     ask_for_the_longest_plan()
+    send_the_largest_edits()
+    ask_for_the_longest_plan_of_an_edit()
 finally:
     for server in servers:
         server.terminate()
