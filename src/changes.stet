@@ -4,7 +4,7 @@ import json { Json }
 import sql { Row }
 import ./conflicts
 import ./frames { Frame, Frames }
-import ./meaning { is_harmless, is_sound }
+import ./meaning { has_parent, is_active, is_harmless, is_sound, recomputes }
 import ./names { Name }
 import ./plans { Stage, Step }
 import ./refusals
@@ -51,7 +51,8 @@ pub spec fn keeps_sound(links: [Attachment], change: Change) -> Bool {
   not is_sound(links) or is_sound(applied(links, change))
 }
 
-// Whether the change's revision reaches just the objects and frames whose chain it alters.
+// Whether the change's revision reaches just the objects and frames whose chain it alters. For
+// an edit, `plans.edit_has_what_differs` shows that this follows from listing the changed parents.
 pub spec fn is_told_exactly(links: [Attachment], change: Change) -> Bool {
   after = applied(links, change)
   not is_sound(links) or match change.revised {
@@ -124,30 +125,88 @@ pub fn withdraw(links: [Attachment], link: Attachment) -> Change {
 // An edit, which is only judged on how the shot would stand after all of it. A retimed attachment
 // is removed as it was, and added as it will be.
 pub fn combine(links: [Attachment], removed: [Attachment], added: [Attachment]) -> Change {
+  proved require every link in removed { links.has(link) }
   spec left = without(links, removed) + added
   claim succeeds == (is_sound(left) and left.size <= 1_000)
   claim if succeeds { result.removed == removed and result.added == added }
   claim if succeeds { is_told_exactly(links, result) }
 
   (before, after) = (Rig(links), rig_after(links, removed, added))
+  proof if is_sound(left) { meaning.removing_is_sound(left, after.attachments) }
+  proof if is_sound(after.attachments) { meaning.removing_is_sound(after.attachments, left) }
   if conflicts.refusal_of_rig(after) is some(refusal) { fail refusals.to_error(after, refusal) }
   check_room(after.attachments.size)
   changed = plans.merged(unmatched(removed, after) + unmatched(added, before))
+  prove every object: Name, frame: Frame {
+    recomputes(changed, object, frame) != meaning.has_same_parent(links, left, object, frame)
+  } by {
+    parent_differs_if_unmatched(links, removed, added, after.attachments, object, frame)
+  }
+
   Change { cause: :edited, revised: :several(changed), removed, added }
 }
 
 // The rig that an edit would leave, in order of id.
 pub fn rig_after(links: [Attachment], removed: [Attachment], added: [Attachment]) -> Rig {
+  claim is_permutation(result.attachments, without(links, removed) + added)
+
   Rig((links.filter(link => not removed.has(link)) + added).sorted_by(link => link.id))
+}
+
+// Whether one of the attachments gives the object a parent on the frame, and the others don't.
+spec fn is_unmatched(links: [Attachment], others: [Attachment], object: Str, frame: Int) -> Bool {
+  any link in links {
+    link.child == object
+      and is_active(link, frame)
+      and not has_parent(others, object, link.parent, frame)
+  }
 }
 
 // The frames of these attachments on which the rig doesn't give their children the same parents.
 fn unmatched(links: [Attachment], rig: Rig) -> List<Step> {
-  links.flat_map(link => {
+  claim every object: Name, frame: Frame {
+    recomputes(result, object, frame) == is_unmatched(links, rig.attachments, object, frame)
+  }
+
+  var found = List<Step>()
+  for at, link in links {
+    invariant every object: Name, frame: Frame {
+      recomputes(found, object, frame) == is_unmatched(links[..at], rig.attachments, object, frame)
+    }
+
     alike = rig.with_child(link.child).filter(other => other.parent == link.parent)
-    parts = link.frames.without(alike.map(other => other.frames))
-    parts.map(frames => Step { object: rig.share(link.child), frames })
-  })
+    matched = alike.map(other => other.frames)
+    prove every frame: Frame {
+      meaning.includes(matched, frame)
+        == has_parent(rig.attachments, link.child, link.parent, frame)
+    }
+
+    found.append(Step { object: rig.share(link.child), frames: link.frames }.without(matched))
+  }
+
+  found
+}
+
+// Only what's removed or added can change an object's parent.
+proof fn parent_differs_if_unmatched(
+  links: [Attachment],
+  removed: [Attachment],
+  added: [Attachment],
+  after: [Attachment],
+  object: Name,
+  frame: Frame,
+) {
+  spec left = without(links, removed) + added
+
+  require every link in removed { links.has(link) }
+  require is_permutation(after, left)
+
+  claim meaning.has_same_parent(links, left, object, frame)
+    != (is_unmatched(removed, after, object, frame) or is_unmatched(added, links, object, frame))
+
+  prove every parent: Name {
+    has_parent(after, object, parent, frame) == has_parent(left, object, parent, frame)
+  }
 }
 
 fn check_room(standing: Int) {

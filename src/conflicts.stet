@@ -3,7 +3,9 @@
 import json { Json }
 import ./drivers
 import ./frames { Frame, Frames }
-import ./meaning { closes_circle, holds_twice, is_active, is_path, is_sound }
+import ./meaning {
+  active_on, begins_circle, is_within, closes_circle, holds_twice, is_active, is_path, is_sound,
+}
 import ./rigs { Attachment, Rig }
 import ./names { Name }
 
@@ -133,14 +135,71 @@ pub fn refusal_of_rig(rig: Rig) -> Refusal? {
   claim never panics
   claim (result is none) == is_sound(rig.attachments)
 
-  taken = rig.attachments.flat_map(link => overlaps_of(rig, link))
+  // Its frames are exactly those on which its reason is true, and a double hold comes first.
+  claim every frame: Frame {
+    if result is some(refused) {
+      reports(refused.conflicts, frame) == match refused.reason {
+        :already_attached => any link in rig.attachments {
+          meaning.is_doubled(rig.attachments, link, frame)
+        }
+        :circle => meaning.has_circle_on(rig.attachments, frame)
+      }
+    }
+  }
+
+  claim if result is some(refused) {
+    (refused.reason == :circle) == meaning.has_no_double_hold(rig.attachments)
+  }
+
+  taken = all_double_holds(rig)
   if not taken.is_empty() {
     return Refusal { reason: :already_attached, conflicts: in_order(taken) }
   }
 
-  // A circle begins on the first frame of the last of its attachments to begin.
-  closed = rig.attachments.filter_map(link => circle_begun_by(rig, link))
+  closed = all_circles(rig)
   if closed.is_empty() { none } else { Refusal { reason: :circle, conflicts: in_order(closed) } }
+}
+
+fn all_double_holds(rig: Rig) -> List<Conflict> {
+  claim result.is_empty() == meaning.has_no_double_hold(rig.attachments)
+  claim every frame: Frame {
+    reports(result, frame)
+      == any link in rig.attachments { meaning.is_doubled(rig.attachments, link, frame) }
+  }
+
+  rig.attachments.flat_map(link => overlaps_of(rig, link))
+}
+
+// A circle begins on the first frame of the last of its attachments to begin.
+fn all_circles(rig: Rig) -> List<Conflict> {
+  proved require meaning.has_no_double_hold(rig.attachments)
+  claim result.is_empty() == meaning.has_no_circle(rig.attachments)
+  claim every frame: Frame {
+    reports(result, frame) == meaning.has_circle_on(rig.attachments, frame)
+  }
+
+  spec links = rig.attachments
+  var found = List<Conflict>()
+  for at, link in rig.attachments {
+    invariant every frame: Frame {
+      if reports(found, frame) { meaning.has_circle_on(links, frame) }
+    }
+
+    invariant every passed in links[..at], frame: Frame {
+      if begins_circle(links, passed, frame) { reports(found, frame) }
+    }
+
+    found.push(circle_begun_by(rig, link) else continue)
+  }
+
+  prove every frame: Frame {
+    if meaning.has_circle_on(links, frame) { reports(found, frame) }
+  } by {
+    meaning.circle_has_a_beginning(links, frame)
+  }
+
+  prove if found.first() is some(circle) { reports(found, circle.frames.first) }
+  found
 }
 
 // A conflict for each of the child's later attachments that shares frames with this one.
@@ -153,12 +212,91 @@ fn overlaps_of(rig: Rig, link: Attachment) -> List<Conflict> {
 
 // The circle that the attachment is in on its first frame, if there is one.
 fn circle_begun_by(rig: Rig, link: Attachment) -> Conflict? {
+  proved require rig.attachments.has(link), meaning.has_no_double_hold(rig.attachments)
+  claim terminates
+  claim never panics
+  claim every frame: Frame {
+    if result is some(circle) and circle.frames.has(frame) {
+      closes_circle(rig.attachments, link, frame)
+    }
+  }
+
+  claim every frame: Frame {
+    if begins_circle(rig.attachments, link, frame) {
+      result is some(circle) and circle.frames.has(frame)
+    }
+  }
+
+  spec links = rig.attachments
+  prove every frame: Frame {
+    if begins_circle(links, link, frame) {
+      is_within(active_on(links, frame), link.parent, link.child, link.frames.first, links.size)
+    }
+  } by {
+    meaning.leader_is_within(
+      active_on(links, frame),
+      link.parent,
+      link.child,
+      link.frames.first,
+      links.size,
+    )
+  }
+
   var top: read Name = link.parent, ids: List<Int> = [link.id], frames = link.frames
   while top != link.child {
+    decreases links.size + 1 - ids.size
+    invariant ids.size > 0 and frames.first == link.frames.first and frames.last <= link.frames.last
+    invariant every frame: Frame {
+      if frames.has(frame) { meaning.moves_with(links, link.parent, top, frame) }
+    }
+
+    invariant every frame: Frame {
+      if begins_circle(links, link, frame) {
+        frames.has(frame)
+          and is_within(
+            active_on(links, frame),
+            top,
+            link.child,
+            link.frames.first,
+            links.size + 1 - ids.size,
+          )
+      }
+    }
+
     // The chain has run into another circle, and is going round that.
     if ids.size > rig.attachments.size { return none }
 
     next = try rig.with_child(top).first_where(each => each.frames.has(frames.first))
+    prove every frame: Frame {
+      if begins_circle(links, link, frame) {
+        is_active(next, frame)
+          and is_within(
+            active_on(links, frame),
+            next.parent,
+            link.child,
+            link.frames.first,
+            links.size - ids.size,
+          )
+      }
+    } by {
+      meaning.climbing_comes_nearer(
+        links,
+        active_on(links, frame),
+        next,
+        link.child,
+        link.frames.first,
+        links.size + 1 - ids.size,
+      )
+    }
+
+    prove every frame: Frame {
+      if frames.has(frame) and is_active(next, frame) {
+        meaning.moves_with(links, link.parent, next.parent, frame)
+      }
+    } by {
+      meaning.moves_with_parent(links, link.parent, next, frame)
+    }
+
     ids.push(next.id)
     frames = Frames(frames.first, min(frames.last, next.frames.last))
     top = next.parent
@@ -170,6 +308,8 @@ fn circle_begun_by(rig: Rig, link: Attachment) -> Conflict? {
 
 // A circle is found once for each of its attachments that begins with it, but is only listed once.
 fn in_order(take conflicts: List<Conflict>) -> List<Conflict> {
+  claim every frame: Frame { reports(result, frame) == reports(old conflicts, frame) }
+
   conflicts.sort_by(conflict => (conflict.frames.first, conflict.attachment_ids[..]))
   conflicts.dedup()
   conflicts

@@ -87,6 +87,16 @@ fn try_out(edit tx: Tx, animator: Animator, shot_id: Int, wanted: Edit) -> Tried
 
 // Fails with the first refusal that applies. The change's attachments are in order of id.
 fn Edit.change(self, animator: Animator, links: [Attachment], first_id: Int) -> Change {
+  claim if succeeds {
+    changes.keeps_sound(links, result) and changes.is_told_exactly(links, result)
+  }
+
+  claim if succeeds {
+    every link in result.removed {
+      links.has(link) and access.may_change_work_of(animator, link.author_id)
+    }
+  }
+
   removed = ids_in(@retime, @withdraw).sorted().map(id => attachments.find(links, id))
   for link in removed { attachments.check_author(animator, link) }
 

@@ -48,8 +48,16 @@ pub fn Frames.without(self, cuts: [Frames]) -> List<Frames> {
       == (@has(frame) and not any cut in cuts { cut.has(frame) })
   }
 
+  sorted = cuts.sorted_by(cut => cut.first)
   var parts = List<Frames>(), next: Int = @first
-  for cut in cuts.sorted_by(each => each.first) {
+  for at, cut in sorted {
+    invariant next >= @first and every passed in sorted[..at] { passed.last < next }
+    invariant every frame: Frame {
+      (any part in parts { part.has(frame) })
+        == (@has(frame) and frame < next and not any each in sorted { each.has(frame) })
+    }
+
+    prove every each in sorted { each.last < next or cut.first <= each.first }
     last = min(cut.first - 1, @last)
     if next <= last { parts.push(Frames(next, last)) }
     next = max(next, cut.last + 1)

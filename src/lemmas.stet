@@ -234,28 +234,6 @@ proof fn has_one_distance(
   chains_never_fork(links, object, leader, leader, frame, min(one, other), max(one, other))
 }
 
-// If two objects both follow the top one, and one follows the other, then it's further from the
-// top.
-pub proof fn follower_is_further(
-  links: [Attachment],
-  object: Str,
-  leader: Str,
-  top: Str,
-  frame: Frame,
-  far: Int,
-  near: Int,
-) {
-  require is_sound(links), moves_with(links, object, leader, frame)
-  require follows(links, object, top, frame, far), follows(links, leader, top, frame, near)
-  claim if object == leader { near == far } else { near < far }
-  prove every gap: Distance {
-    if follows(links, object, leader, frame, gap.count) { far == gap.count + near }
-  } by {
-    chains_join(links, object, leader, top, frame, gap.count, near)
-    has_one_distance(links, object, top, frame, far, gap.count + near)
-  }
-}
-
 proof fn chain_was_there(
   links: [Attachment],
   kept: [Attachment],

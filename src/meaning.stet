@@ -1,5 +1,5 @@
 // What the spec's words mean, one frame at a time. Only claims use these, and they call no code.
-part lemmas, change_lemmas
+part lemmas, change_lemmas, circle_lemmas, plan_lemmas
 
 import ./frames { Frame, Frames }
 import ./names { Name }
@@ -83,6 +83,13 @@ pub spec fn is_reached(links: [Attachment], steps: [Step], object: Str, frame: I
   any distance: Distance { is_below(links, steps, object, frame, distance.count) }
 }
 
+// Whether the steps have something that the object follows on the frame.
+pub spec fn is_under(links: [Attachment], steps: [Step], object: Str, frame: Int) -> Bool {
+  any distance: Distance {
+    distance.count > 0 and is_below(links, steps, object, frame, distance.count)
+  }
+}
+
 pub spec fn is_free(links: [Attachment], object: Str, frame: Int) -> Bool {
   every link in links { not (link.child == object and is_active(link, frame)) }
 }
@@ -114,6 +121,20 @@ pub spec fn closes_circle(links: [Attachment], link: Attachment, frame: Int) -> 
 pub spec fn has_no_circle(links: [Attachment]) -> Bool {
   every link in links {
     every frame: Frame { not closes_circle(links, link, frame) }
+  }
+}
+
+pub spec fn has_circle_on(links: [Attachment], frame: Int) -> Bool {
+  any link in links { closes_circle(links, link, frame) }
+}
+
+// Whether another of the child's attachments is active on the frame, together with this one.
+pub spec fn is_doubled(links: [Attachment], link: Attachment, frame: Int) -> Bool {
+  any other in links {
+    other != link
+      and other.child == link.child
+      and is_active(link, frame)
+      and is_active(other, frame)
   }
 }
 
@@ -153,13 +174,13 @@ pub spec fn reaches_what_differs(
   }
 }
 
-spec fn has_parent(links: [Attachment], object: Str, parent: Str, frame: Int) -> Bool {
+pub spec fn has_parent(links: [Attachment], object: Str, parent: Str, frame: Int) -> Bool {
   any link in links {
     link.child == object and link.parent == parent and is_active(link, frame)
   }
 }
 
-spec fn has_same_parent(
+pub spec fn has_same_parent(
   before: [Attachment],
   after: [Attachment],
   object: Str,

@@ -5,7 +5,10 @@
 // follow the cup later. So a plan orders steps, and an object may have steps in several stages.
 import json { Json }
 import ./frames { Frame, Frames }
-import ./meaning { includes, is_active, is_below, is_reached, is_sound, moves_with, recomputes }
+import ./meaning {
+  Distance, are_apart, is_nearest, is_under, includes, is_active, is_below, is_reached, is_sound,
+  moves_with, recomputes,
+}
 import ./names { Name }
 import ./rigs { Attachment, Rig }
 
@@ -51,7 +54,15 @@ pub fn stages(rig: Rig, revised: Name, ranges: [Frames]) -> List<Stage> {
 
   claim if is_sound(rig.attachments) { is_in_order(result, rig.attachments) }
 
-  stages_below(rig, ranges.map(frames => Step { object: rig.share(revised), frames }))
+  tops = ranges.map(frames => Step { object: rig.share(revised), frames })
+  proof if is_sound(rig.attachments) { meaning.one_object_is_apart(rig.attachments, tops, revised) }
+  prove every object: Name, frame: Frame, distance: Distance {
+    is_below(rig.attachments, tops, object, frame, distance.count)
+      == (includes(ranges, frame)
+        and meaning.follows(rig.attachments, object, revised, frame, distance.count))
+  }
+
+  stages_below(rig, tops)
 }
 
 // The plan for an edit, which changed the parents of these steps' objects. One that now follows
@@ -67,11 +78,27 @@ pub fn stages_of_edit(rig: Rig, changed: [Step]) -> List<Stage> {
 
   claim if is_sound(rig.attachments) { is_in_order(result, rig.attachments) }
 
-  stages_below(rig, topmost(rig, changed))
+  tops = topmost(rig, changed)
+  proof if is_sound(rig.attachments) { meaning.tops_reach_as_much(rig.attachments, tops, changed) }
+  stages_below(rig, tops)
 }
 
 // Stage n has whatever follows one of the tops through n attachments, on the frames that it does.
 fn stages_below(rig: Rig, tops: [Step]) -> List<Stage> {
+  claim terminates
+  claim never panics except [rigs.give_up]
+  claim every object: Name, frame: Frame {
+    has(result, object, frame) == is_reached(rig.attachments, tops, object, frame)
+  } by {
+    reaches_exactly(result, rig, tops, object, frame)
+  }
+
+  claim if is_sound(rig.attachments) and are_apart(rig.attachments, tops) {
+    is_in_order(result, rig.attachments)
+  } by {
+    keeps_order(result, rig, tops)
+  }
+
   var done = List<Stage>()
   var stage = merged(tops)
   while not stage.is_empty() {
@@ -81,7 +108,19 @@ fn stages_below(rig: Rig, tops: [Step]) -> List<Stage> {
     invariant every at in 0..done.size { is_stage(done[at], rig, tops, at) }
     invariant is_stage(stage, rig, tops, done.size)
 
-    if done.size > rig.attachments.size { rigs.give_up(rig) }
+    if done.size > rig.attachments.size {
+      proof if is_sound(rig.attachments) {
+        meaning.below_is_near(
+          rig.attachments,
+          tops,
+          stage[0].object.value,
+          stage[0].frames.first,
+          done.size,
+        )
+      }
+
+      rigs.give_up(rig)
+    }
 
     next = merged(followers(rig, stage))
     done.push(stage)
@@ -93,12 +132,49 @@ fn stages_below(rig: Rig, tops: [Step]) -> List<Stage> {
 
 // The parts of the steps on which their objects follow none of the others.
 fn topmost(rig: Rig, changed: [Step]) -> List<Step> {
+  claim terminates
+  claim never panics except [rigs.give_up]
+  claim meaning.are_topmost(rig.attachments, result, changed)
+
+  spec links = rig.attachments
   objects = Set.of(changed.map(step => step.object.value))
   var covered = List<Step>(), level = copy changed, depth = 0
   while not level.is_empty() {
-    if depth > rig.attachments.size { rigs.give_up(rig) }
+    decreases links.size + 1 - depth
+    invariant every object: Name, frame: Frame {
+      recomputes(level, object, frame) == is_nearest(links, changed, object, frame, depth)
+    }
+
+    invariant every object: Name, frame: Frame {
+      if recomputes(covered, object, frame) { is_under(links, changed, object, frame) }
+    }
+
+    invariant covers(covered, links, changed, depth)
+
+    if depth > rig.attachments.size {
+      proof if is_sound(links) {
+        meaning.nearest_is_below(
+          links,
+          changed,
+          level[0].object.value,
+          level[0].frames.first,
+          depth,
+        )
+        meaning.below_is_near(links, changed, level[0].object.value, level[0].frames.first, depth)
+      }
+
+      rigs.give_up(rig)
+    }
 
     below = merged(followers(rig, level))
+    prove every link in links, frame: Frame {
+      if is_active(link, frame) and is_nearest(links, changed, link.parent, frame, depth) {
+        is_under(links, changed, link.child, frame)
+      }
+    } by {
+      meaning.child_is_under(links, changed, link, frame, depth)
+    }
+
     covered.append(below.filter(step => objects.has(step.object.value)))
 
     // What's under a changed object is found from there, so that nothing is visited twice.
@@ -106,7 +182,39 @@ fn topmost(rig: Rig, changed: [Step]) -> List<Step> {
     depth += 1
   }
 
+  proof covers_all(covered, links, changed, depth)
   without(changed, covered)
+}
+
+// Whether `covered` has each changed object whose parent is less than `depth` from a changed one.
+spec fn covers(covered: [Step], links: [Attachment], changed: [Step], depth: Int) -> Bool {
+  every near in 0..depth, link in links, frame: Frame {
+    if is_active(link, frame)
+        and recomputes(changed, link.child, frame)
+        and is_nearest(links, changed, link.parent, frame, near) {
+      recomputes(covered, link.child, frame)
+    }
+  }
+}
+
+proof fn covers_all(covered: [Step], links: [Attachment], changed: [Step], depth: Int) {
+  require covers(covered, links, changed, depth), depth >= 0
+  require every object: Name, frame: Frame { not is_nearest(links, changed, object, frame, depth) }
+  claim every object: Name, frame: Frame {
+    if recomputes(changed, object, frame) and is_under(links, changed, object, frame) {
+      recomputes(covered, object, frame)
+    }
+  }
+
+  prove every link in links, frame: Frame, distance: Distance {
+    if is_active(link, frame)
+        and recomputes(changed, link.child, frame)
+        and is_below(links, changed, link.parent, frame, distance.count - 1) {
+      recomputes(covered, link.child, frame)
+    }
+  } by {
+    meaning.nearest_is_shallow(links, changed, link.parent, frame, distance.count - 1, depth)
+  }
 }
 
 // What the pipeline relies on: a change's plan has an object on a frame just if its chain differs
@@ -129,6 +237,30 @@ pub proof fn has_what_differs(
     meaning.movement_was_there(after, rig.attachments, object, revised, frame)
     meaning.movement_was_there(rig.attachments, after, object, revised, frame)
   }
+}
+
+// The same for an edit's plan, which is also in order.
+pub proof fn edit_has_what_differs(
+  before: [Attachment],
+  after: [Attachment],
+  rig: Rig,
+  changed: [Step],
+) {
+  require is_sound(before), is_sound(after), meaning.lists_changed_parents(before, after, changed)
+  require every link in after { rig.attachments.has(link) }
+  require every link in rig.attachments { after.has(link) }
+  claim if stages_of_edit(rig, changed) returns plan { is_in_order(plan, rig.attachments) }
+  claim every object: Name, frame: Frame {
+    if stages_of_edit(rig, changed) returns plan {
+      has(plan, object, frame) != meaning.has_same_chain(before, after, object, frame)
+    }
+  } by {
+    meaning.edit_reaches_what_differs(before, after, changed, object, frame)
+    meaning.reach_was_there(after, rig.attachments, changed, object, frame)
+    meaning.reach_was_there(rig.attachments, after, changed, object, frame)
+  }
+
+  meaning.removing_is_sound(after, rig.attachments)
 }
 
 spec fn has_parent_in(steps: [Step], links: [Attachment], object: Str, frame: Int) -> Bool {
@@ -192,9 +324,72 @@ pub fn merged(take steps: List<Step>) -> Stage {
 
 // The parts of the steps that aren't among the cuts.
 fn without(steps: [Step], cuts: [Step]) -> List<Step> {
+  claim every object: Name, frame: Frame {
+    recomputes(result, object, frame)
+      == (recomputes(steps, object, frame) and not recomputes(cuts, object, frame))
+  }
+
   by_object = cuts.group_by(cut => cut.object.value)
-  steps.flat_map(step => {
-    own = by_object.get(step.object.value) else return [step]
-    step.frames.without(own.map(cut => cut.frames)).map(frames => Step { ..step, frames })
-  })
+  var left = List<Step>()
+  for at, step in steps {
+    invariant every object: Name, frame: Frame {
+      recomputes(left, object, frame)
+        == (recomputes(steps[..at], object, frame) and not recomputes(cuts, object, frame))
+    }
+
+    own: [Step] = if by_object.get(step.object.value) is some(group) { group } else { [] }
+    gaps = own.map(cut => cut.frames)
+    prove every frame: Frame {
+      includes(gaps, frame) == recomputes(cuts, step.object.value, frame)
+    }
+
+    left.append(step.without(gaps))
+  }
+
+  left
+}
+
+pub fn Step.without(self, gaps: [Frames]) -> List<Step> {
+  claim every object: Name, frame: Frame {
+    recomputes(result, object, frame)
+      == (object == @object.value and @frames.has(frame) and not includes(gaps, frame))
+  }
+
+  @frames.without(gaps).map(frames => Step { ..self, frames })
+}
+
+// Once a stage is empty, so is every later one, and so the plan may stop there.
+proof fn reaches_exactly(plan: [Stage], rig: Rig, tops: [Step], object: Name, frame: Frame) {
+  require every at in 0..plan.size { is_stage(plan[at], rig, tops, at) }
+  require is_stage([], rig, tops, plan.size)
+  claim has(plan, object, frame) == is_reached(rig.attachments, tops, object, frame)
+
+  prove every top in tops, distance: Distance {
+    if top.frames.has(frame)
+        and meaning.follows(rig.attachments, object, top.object.value, frame, distance.count) {
+      0 <= distance.count < plan.size
+    }
+  } by {
+    if distance.count >= plan.size {
+      meaning.chains_have_no_gaps(
+        rig.attachments, object, top.object.value, frame, plan.size, distance.count,
+      )
+    }
+  }
+}
+
+proof fn keeps_order(plan: [Stage], rig: Rig, tops: [Step]) {
+  require is_sound(rig.attachments), are_apart(rig.attachments, tops)
+  require every at in 0..plan.size { is_stage(plan[at], rig, tops, at) }
+  claim is_in_order(plan, rig.attachments)
+
+  prove every late in 0..plan.size, early in 0..plan.size, object: Name, leader: Name, frame: Frame {
+    if moves_with(rig.attachments, object, leader, frame)
+        and recomputes(plan[late], object, frame)
+        and recomputes(plan[early], leader, frame) {
+      if object == leader { early == late } else { early < late }
+    }
+  } by {
+    meaning.follower_is_further(rig.attachments, tops, object, leader, frame, late, early)
+  }
 }

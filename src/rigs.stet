@@ -40,6 +40,8 @@ pub type Rig {
   }
 
 pub fn Rig.new(take attachments: List<Attachment>) -> Rig {
+  claim result.attachments == old attachments
+
   by_child = attachments.group_by(link => link.child)
   by_parent = attachments.group_by(link => link.parent)
   shared_names = Map.of(attachments, link => (copy link.child, Frozen.of(link.child)))
