@@ -39,7 +39,6 @@ proof fn unreached_chain_is_kept(
   decreases distance
 
   moves_with_itself(after, object, frame)
-  prove has_same_parent(before, after, object, frame)
   if distance > 0 {
     prove every link in after {
       if link.child == object and is_active(link, frame) {
@@ -142,19 +141,4 @@ pub proof fn edit_reaches_what_differs(
   claim has_same_chain(before, after, object, frame) != is_reached(after, changed, object, frame)
 
   chain_differs_at_change(before, after, object, frame)
-  prove every leader: Name, distance: Distance {
-    if follows(after, object, leader, frame, distance.count)
-        and recomputes(changed, leader, frame) {
-      is_reached(after, changed, object, frame)
-    }
-  }
-
-  prove every step in changed, distance: Distance {
-    if step.frames.has(frame) and follows(after, object, step.object.value, frame, distance.count) {
-      meets_change(before, after, object, frame)
-    }
-  } by {
-    follower_moves(after, object, step.object.value, frame, distance)
-    prove recomputes(changed, step.object.value, frame)
-  }
 }

@@ -169,11 +169,7 @@ fn unmatched(links: [Attachment], rig: Rig) -> List<Step> {
   }
 
   var found = List<Step>()
-  for at, link in links {
-    invariant every object: Name, frame: Frame {
-      recomputes(found, object, frame) == is_unmatched(links[..at], rig.attachments, object, frame)
-    }
-
+  for link in links {
     alike = rig.with_child(link.child).filter(other => other.parent == link.parent)
     matched = alike.map(other => other.frames)
     prove every frame: Frame {

@@ -44,7 +44,6 @@ proof fn chain_avoids_or_meets(
     or is_within(links, unused.child, leader, frame, distance)
   decreases distance
 
-  follower_is_within(links, object, leader, frame, Distance { count: distance }, distance)
   if distance > 0 {
     prove every link in links {
       if follows(links, link.parent, leader, frame, distance - 1) {
@@ -138,20 +137,6 @@ pub proof fn climbing_comes_nearer(
   require links.has(own), is_active(own, frame), own.child != leader
   require is_within(kept, own.child, leader, frame, most)
   claim kept.has(own) and is_within(kept, own.parent, leader, frame, most - 1)
-  prove every distance: Distance {
-    if distance.count <= most and follows(kept, own.child, leader, frame, distance.count) {
-      kept.has(own) and is_within(kept, own.parent, leader, frame, most - 1)
-    }
-  } by {
-    follower_is_within(
-      kept,
-      own.parent,
-      leader,
-      frame,
-      Distance { count: distance.count - 1 },
-      most - 1,
-    )
-  }
 }
 
 proof fn chain_is_active(links: [Attachment], object: Str, leader: Str, frame: Int, distance: Int) {
@@ -198,7 +183,6 @@ proof fn chain_begins_or_goes_back(
           and is_active(each, frame)
           and follows(links, each.parent, leader, frame, distance - 1)
       }) is some(link) {
-    follower_moves(links, link.parent, leader, frame, Distance { count: distance - 1 })
     chain_begins_or_goes_back(links, link.parent, leader, frame, distance - 1)
     moves_with_parent(links, object, link, frame)
     prove every other in links {
@@ -221,7 +205,6 @@ proof fn circle_goes_back(links: [Attachment], link: Attachment, frame: Int, dis
   claim has_circle_at_a_start(links)
   decreases frame - link.frames.first
 
-  follower_moves(links, link.parent, link.child, frame, distance)
   chain_begins_or_goes_back(links, link.parent, link.child, frame, distance.count)
   if link.frames.first < frame and not begins_between(links, link.parent, link.child, frame) {
     circle_goes_back(links, link, frame - 1, distance)

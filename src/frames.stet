@@ -57,7 +57,6 @@ pub fn Frames.without(self, cuts: [Frames]) -> List<Frames> {
         == (@has(frame) and frame < next and not any each in sorted { each.has(frame) })
     }
 
-    prove every each in sorted { each.last < next or cut.first <= each.first }
     last = min(cut.first - 1, @last)
     if next <= last { parts.push(Frames(next, last)) }
     next = max(next, cut.last + 1)

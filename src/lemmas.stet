@@ -219,21 +219,6 @@ pub proof fn chains_have_no_gaps(
   }
 }
 
-proof fn has_one_distance(
-  links: [Attachment],
-  object: Str,
-  leader: Str,
-  frame: Frame,
-  one: Int,
-  other: Int,
-) {
-  require is_sound(links)
-  require follows(links, object, leader, frame, one), follows(links, object, leader, frame, other)
-  claim one == other
-
-  chains_never_fork(links, object, leader, leader, frame, min(one, other), max(one, other))
-}
-
 proof fn chain_was_there(
   links: [Attachment],
   kept: [Attachment],

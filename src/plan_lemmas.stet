@@ -96,7 +96,6 @@ proof fn has_one_depth(
   } by {
     chains_never_fork(links, object, low.object.value, high.object.value, frame, near, far)
     below_is_reached(links, tops, low.object.value, frame, Distance { count: far - near })
-    prove recomputes(tops, low.object.value, frame)
   }
 }
 
@@ -116,10 +115,6 @@ pub proof fn follower_is_further(
   require is_below(links, tops, object, frame, far), is_below(links, tops, leader, frame, near)
   claim if object == leader { near == far } else { near < far }
 
-  if object == leader {
-    has_one_depth(links, tops, object, frame, min(near, far), max(near, far))
-  }
-
   prove every gap: Distance {
     if follows(links, object, leader, frame, gap.count) { far == gap.count + near }
   } by {
@@ -132,16 +127,6 @@ pub proof fn follower_is_further(
       min(far, gap.count + near),
       max(far, gap.count + near),
     )
-  }
-}
-
-pub proof fn one_object_is_apart(links: [Attachment], steps: [Step], revised: Str) {
-  require is_sound(links), every step in steps { step.object.value == revised }
-  claim are_apart(links, steps)
-  prove every frame: Frame, distance: Distance {
-    if follows(links, revised, revised, frame, distance.count) { distance.count == 0 }
-  } by {
-    has_one_distance(links, revised, revised, frame, distance.count, 0)
   }
 }
 
@@ -218,13 +203,12 @@ pub proof fn nearest_is_shallow(
   claim any near in 0..depth { is_nearest(links, steps, object, frame, near) }
   decreases distance
 
-  if recomputes(steps, object, frame) {
-    prove is_nearest(links, steps, object, frame, 0)
-  } else if links.first_where(each => {
-    each.child == object
-      and is_active(each, frame)
-      and is_below(links, steps, each.parent, frame, distance - 1)
-  }) is some(link) {
+  if not recomputes(steps, object, frame)
+      and links.first_where(each => {
+        each.child == object
+          and is_active(each, frame)
+          and is_below(links, steps, each.parent, frame, distance - 1)
+      }) is some(link) {
     nearest_is_shallow(links, steps, link.parent, frame, distance - 1, depth)
     prove every near in 0..depth {
       if is_nearest(links, steps, link.parent, frame, near) {
@@ -275,11 +259,6 @@ proof fn has_a_top(
     each => each.frames.has(frame) and follows(links, object, each.object.value, frame, distance)
   ) is some(step) {
     leader = step.object.value
-    prove recomputes(steps, leader, frame)
-    if recomputes(tops, leader, frame) {
-      below_is_reached(links, tops, object, frame, Distance { count: distance })
-    }
-
     prove every more: Distance {
       if more.count > 0 and is_below(links, steps, leader, frame, more.count) {
         is_reached(links, tops, object, frame)

@@ -54,15 +54,7 @@ pub fn stages(rig: Rig, revised: Name, ranges: [Frames]) -> List<Stage> {
 
   claim if is_sound(rig.attachments) { is_in_order(result, rig.attachments) }
 
-  tops = ranges.map(frames => Step { object: rig.share(revised), frames })
-  proof if is_sound(rig.attachments) { meaning.one_object_is_apart(rig.attachments, tops, revised) }
-  prove every object: Name, frame: Frame, distance: Distance {
-    is_below(rig.attachments, tops, object, frame, distance.count)
-      == (includes(ranges, frame)
-        and meaning.follows(rig.attachments, object, revised, frame, distance.count))
-  }
-
-  stages_below(rig, tops)
+  stages_below(rig, ranges.map(frames => Step { object: rig.share(revised), frames }))
 }
 
 // The plan for an edit, which changed the parents of these steps' objects. One that now follows
@@ -256,7 +248,6 @@ pub proof fn edit_has_what_differs(
     }
   } by {
     meaning.edit_reaches_what_differs(before, after, changed, object, frame)
-    meaning.reach_was_there(after, rig.attachments, changed, object, frame)
     meaning.reach_was_there(rig.attachments, after, changed, object, frame)
   }
 
