@@ -1,7 +1,7 @@
 # Notes
 
 ## Open questions
-None.
+- **Is it all right that an edit's plan can be longer than any other?** The ticket that added edits asked for README.md's figures to stay true, but its rule for stages allows 314 MB of JSON, where the longest was 139 MB. Only a limit on edits could prevent that, so README.md gives the new size. A server with 512 MB can still send any saved plan that we know how to make, but a dry run of the longest needs 768 MB.
 
 ## What must always hold
 1. Nothing ever follows itself round a circle on any frame, even if two of us publish at the same moment.
@@ -26,13 +26,14 @@ None.
 - An attachment only affects the frames on which it's active. Where a cup rests after it's let go counts as its own movement, so a revision of the hand doesn't reach those frames.
 - Objects aren't registered. Any name is an object, and one that's attached to nothing is its own driver.
 - Names are compared exactly, so "Cup" isn't "cup". They have 1 to 200 bytes, with no ASCII control characters and no space at either end.
+- An edit's body may be up to 512 KiB, which fits 100 items however their names are escaped. Any other may be up to 64 KiB.
 - An attachment is accepted or refused whole. If it overlaps another of the same child's, even to the same parent, it's refused as `already_attached`, and circles aren't looked for.
 - If my token is ended just after a movement of mine is saved, I get 409 `already_done` in place of its plan.
 - A plan uses the attachments as its revision left them. Unless that's an edit, it begins with the revised object itself.
 - A retiming's revision lists the frames that are gained and those that are lost as separate ranges, even if they touch. Its plan joins them.
 - A refusal makes no revision, and nor does retiming attachments to the frames that they have. Any other edit makes one, even if no object's parent differs.
 - An edit's reply lists each attachment that it was asked to retime, even one whose frames stay the same.
-- A dry run saves nothing, not even its `Idempotency-Key`. It's worked out afresh each time, and the real edit may use the same key.
+- A dry run saves nothing, not even its `Idempotency-Key`. It's worked out afresh each time, and the real edit may use the same key. A key that a saved request has used is refused as `key_reused`.
 - A new attachment's id is the greater of its revision's number and one more than the highest id that its shot has ever had, so no id is used twice. It keeps its id and its author when it's retimed.
 - A shot holds up to 1,000 attachments at a time. A server that's short of memory may refuse some of the longest plans.
 - A revised movement has 1 to 100 ranges, in any order.

@@ -35,7 +35,7 @@ claim never uses Db.write except [
   history.save_movement,
 ]
 
-// The longest plan that a shot can have takes about 2 s and 300 MB, which is past the usual limits.
+// The longest plans take over a second, and a movement's 300 MB, which is past the usual limits.
 const rig_limits = http.Options { cpu: 10s, memory: 512 << 20 }
 
 fn add_routes(edit router: http.Router<Bearer>) {

@@ -12,7 +12,7 @@ from concurrent.futures import ThreadPoolExecutor
 
 TOKEN = "the-admin-token-for-this-script"
 PORTS = [int(os.environ["PORT"]), int(os.environ["PORT"]) + 1]
-SMALL = 1  # This copy only has the memory that README.md says is enough for any saved plan.
+SMALL = 1  # This copy is short of memory, and still has to send the longest plan of an edit.
 
 
 def call(method, path, body=None, copy=0, token=TOKEN):
