@@ -1,7 +1,7 @@
 # Notes
 
 ## Open questions
-- **Is it all right that an edit's plan can be longer than any other?** The ticket that added edits asked for README.md's figures to stay true, but its rule for stages allows 314 MB of JSON, where the longest was 139 MB. Only a limit on edits could prevent that, so README.md gives the new size. A server with 512 MB can still send any saved plan that we know how to make, but a dry run of the longest needs 768 MB.
+None.
 
 ## What must always hold
 1. Nothing ever follows itself round a circle on any frame, even if two of us publish at the same moment.
@@ -16,6 +16,8 @@
 10. An edit is saved whole or not at all, and nobody ever sees part of one, even during a crash or someone else's change.
 11. An edit never leaves a circle or two parents on a frame, and is never refused for one that it wouldn't leave.
 12. An edit's plan has exactly what it changed, each object once on a frame, after whatever now drives it. Every saved edit's plan can be fetched.
+13. A merged plan has all the work of the plans that it covers, none of it twice, and nothing else.
+14. A pipeline that always passes `through` back misses no revision, even while animators are saving.
 
 ## Other rules
 - An object follows at most one thing on a frame. There's no blending.
@@ -30,12 +32,13 @@
 - An attachment is accepted or refused whole. If it overlaps another of the same child's, even to the same parent, it's refused as `already_attached`, and circles aren't looked for.
 - If my token is ended just after a movement of mine is saved, I get 409 `already_done` in place of its plan.
 - A plan uses the attachments as its revision left them. Unless that's an edit, it begins with the revised object itself.
+- A merged plan is put in order by the attachments as revision `through` left them, even if the shot has moved on since.
 - A retiming's revision lists the frames that are gained and those that are lost as separate ranges, even if they touch. Its plan joins them.
 - A refusal makes no revision, and nor does retiming attachments to the frames that they have. Any other edit makes one, even if no object's parent differs.
 - An edit's reply lists each attachment that it was asked to retime, even one whose frames stay the same.
 - A dry run saves nothing, not even its `Idempotency-Key`. It's worked out afresh each time, and the real edit may use the same key. A key that a saved request has used is refused as `key_reused`.
 - A new attachment's id is the greater of its revision's number and one more than the highest id that its shot has ever had, so no id is used twice. It keeps its id and its author when it's retimed.
-- A shot holds up to 1,000 attachments at a time. A server that's short of memory may refuse some of the longest plans.
+- A shot holds up to 1,000 attachments at a time. An edit is never refused for the length of its plan, which may be longer than any other. A server that's short of memory may refuse some of the longest plans.
 - A revised movement has 1 to 100 ranges, in any order.
 - Shots and their histories are never deleted.
 - Accounts' names needn't be unique, and an account is shown whether or not it has a token.
