@@ -800,6 +800,78 @@ test "shots, ids and plans from before edits are kept" {
   })
 }
 
+// ## Merged plans
+
+// A line such as "4 of 5: [hand 10-60] [cup 10-50]", which begins with `through` and
+// `last_revision`.
+fn merged_plan(client: TestClient, shot: Str, query: Str) -> Text {
+  reply = client.get("{shot}/plan?{query}")
+  expect reply.status() == 200
+  stages = stages_in(reply).map(line => " [{line}]").join("")
+  "{reply.int_at("through")} of {reply.int_at("last_revision")}:{stages}"
+}
+
+test "the pipeline catches up with one plan" {
+  with_server(() => {
+    (ann, pat, shot) = (add_account("ann"), add_account("pat", :pipeline), add_shot())
+    expect pat.get("{shot}/plan").body == `{"through":0,"last_revision":0,"stages":[]}`
+    opening = [
+      hold("cup", "hand", 1, 50),
+      hold("spoon", "cup", 40, 70),
+      hold("hat", "head", 1, 100),
+    ]
+    _ = Edit { publish: opening }.send(ann, shot)
+    expect merged_plan(pat, shot, "") == "1 of 1: [cup 1-50, hat 1-100, spoon 51-70] [spoon 40-50]"
+    expect pat.get("{shot}/plan").json_at("stages")
+      == pat.get("{shot}/revisions/1").json_at("stages")
+
+    for frames in [Frames(10, 30), Frames(25, 45), Frames(46, 60)] {
+      _ = revise(ann, shot, "hand", [frames])
+    }
+
+    expect merged_plan(pat, shot, "after=1") == "4 of 4: [hand 10-60] [cup 10-50] [spoon 40-50]"
+
+    _ = revise(ann, shot, "head", [Frames(5, 8), Frames(20, 20)])
+    expect merged_plan(pat, shot, "after=1")
+      == "5 of 5: [hand 10-60, head 5-8, head 20-20] [cup 10-50, hat 5-8, hat 20-20] [spoon 40-50]"
+    expect merged_plan(pat, shot, "after=1&limit=3")
+      == "4 of 5: [hand 10-60] [cup 10-50] [spoon 40-50]"
+    expect pat.get("{shot}/plan?after=5").body == `{"through":5,"last_revision":5,"stages":[]}`
+
+    _ = retime(ann, shot, 3, Frames(1, 110))
+    lamp = publish(ann, shot, "lamp", "desk", Frames(1, 5)).int_at("id")
+    _ = ann.delete("{shot}/attachments/{lamp}")
+    expect merged_plan(pat, shot, "after=5") == "8 of 8: [hat 101-110, lamp 1-5]"
+
+    for frame in 1..=130 { _ = revise(ann, shot, "hand", [Frames(frame, frame)]) }
+    own_plans = List.filled_by(138, at => pat.get("{shot}/revisions/{at + 1}").body)
+    expect merged_plan(pat, shot, "after=8") == "108 of 138: [hand 1-100] [cup 1-50] [spoon 40-50]"
+    expect merged_plan(pat, shot, "after=108") == "138 of 138: [hand 101-130]"
+
+    for bad in ["after=-1", "after=139", "after=x", "limit=0", "limit=101"] {
+      expect pat.get("{shot}/plan?{bad}").status() == 400
+    }
+
+    expect pat.get("/shots/99/plan").status() == 404
+    expect anonymous().get("{shot}/plan").status() == 401
+    expect last_revision(shot) == 138
+    for at, body in own_plans { expect pat.get("{shot}/revisions/{at + 1}").body == body }
+  })
+}
+
+test "a merged plan is ordered as its last revision left the shot, and keeps what was let go" {
+  with_server(() => {
+    shot = add_shot()
+    _ = publish(admin(), shot, "cup", "hand", Frames(1, 9))
+    _ = revise(admin(), shot, "hand", [Frames(1, 9)])
+    _ = Edit { publish: [hold("hand", "cup", 4, 6)], withdraw: [1] }.send(admin(), shot)
+
+    expect merged_plan(admin(), shot, "after=1")
+      == "3 of 3: [cup 1-9, hand 1-3, hand 7-9] [hand 4-6]"
+    expect merged_plan(admin(), shot, "after=1&limit=1") == "2 of 3: [hand 1-9] [cup 1-9]"
+  })
+}
+
 // ## Roles
 
 fn set_up_crew(name: Str) -> Customer {

@@ -6,6 +6,7 @@ import server/db { Tx }
 import server/http { Created }
 import server/verbs { Verbs }
 import ./access { Animator, Bearer, Reader }
+import ./backlog
 import ./changes { Cause, Revised }
 import ./frames { Frames }
 import ./history
@@ -18,6 +19,7 @@ pub fn add_routes(edit router: http.Router<Bearer>) {
   router.query("GET /shots/:shot_id/revisions", list_revisions)
   router.stream("GET /shots/:shot_id/revisions/:number", send_plan)
   router.change_then("POST /shots/:shot_id/revisions", revise, show_revised)
+  router.stream("GET /shots/:shot_id/plan", send_merged_plan)
 }
 
 // An edit has `changed`, and any other revision has `object` and `ranges`.
@@ -45,12 +47,14 @@ data Feed is Json { items: List<Revision>, last_revision: Int }
 
 fn list_revisions(_: Reader, edit tx: Tx, shot_id: Int, unseen: Unseen) -> Feed {
   shot = shots.find(edit tx, shot_id)
-  items = tx.all<Revision>("""
+  Feed { items: find_unseen(edit tx, shot_id, unseen), last_revision: shot.last_revision }
+}
+
+fn find_unseen(edit tx: Tx, shot_id: Int, unseen: Unseen) -> List<Revision> {
+  tx.all<Revision>("""
     select * from {access.revisions(shot_id)}
     where number > {unseen.after} order by number limit {unseen.limit}
     """)
-
-  Feed { items, last_revision: shot.last_revision }
 }
 
 type Ranges = List<Frames> where 1 <= it.size <= 100
@@ -76,16 +80,44 @@ fn show_revised(_: Animator, edit tx: Tx, key: RevisionKey) -> Created<Plan>? {
   Created(Plan { revision, stages })
 }
 
-// Sends a Plan a step at a time, since an edit's may be too long to hold in memory as JSON.
 fn send_plan(reader: Reader, edit out: http.Stream, shot_id: Int, number: Int) {
   (revision, rig) = db.snapshot(tx => {
     access.admit_again(edit tx, reader)
     find_with_rig(edit tx, shot_id, number)
   })
 
-  stages = revision.revised().stages(rig)
+  send_stages(edit out, `"revision":` + json.encode(revision), revision.revised().stages(rig))
+}
+
+// The revisions that a merged plan covers, and the rig as the last of them left it.
+data Covered { revised: List<Revised>, through: Int, rig: Rig }
+
+fn send_merged_plan(reader: Reader, edit out: http.Stream, shot_id: Int, unseen: Unseen) {
+  (last_revision, covered) = db.snapshot(tx => {
+    access.admit_again(edit tx, reader)
+    newest = shots.find(edit tx, shot_id).last_revision
+    if not (0 <= unseen.after <= newest) {
+      fail error.bad_request("`after` must be from 0 to the shot's newest revision.")
+    }
+
+    (newest, cover(edit tx, shot_id, unseen))
+  })
+
+  members = "\"through\":{covered.through},\"last_revision\":{last_revision}"
+  send_stages(edit out, members, backlog.stages(covered.rig, covered.revised))
+}
+
+fn cover(edit tx: Tx, shot_id: Int, unseen: Unseen) -> Covered {
+  revised = find_unseen(edit tx, shot_id, unseen).map(revision => revision.revised())
+  through = unseen.after + revised.size  // Revisions are numbered with no gaps.
+  Covered { revised, through, rig: shots.rig_at(edit tx, shot_id, through) }
+}
+
+// Sends an object with these members and then the stages. It goes a step at a time, since a plan
+// may be too long to hold in memory as JSON.
+fn send_stages(edit out: http.Stream, members: Str, stages: [Stage]) {
   out.send_with(http.json(200, ""), to => {
-    to.add(`{"revision":` + json.encode(revision) + `,"stages":[`)
+    to.add(`{` + members + `,"stages":[`)
     for stage_at, stage in stages {
       to.add(if stage_at == 0 { "[" } else { ",[" })
       for at, step in stage {
