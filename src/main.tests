@@ -961,6 +961,7 @@ fn Scene.call(self, who: Person, request: Request) -> Reply {
     :on_frame(frame) => client.get("{@shot}/frames/{frame}")
     :feed(after) => client.get("{@shot}/revisions?after={after}")
     :plan(number) => client.get("{@shot}/revisions/{number}")
+    :merged_plan(after, limit) => client.get("{@shot}/plan?after={after}&limit={limit}")
   }
 }
 
@@ -982,6 +983,7 @@ fn Scene.answer(self, who: Person, request: Request) -> Answer {
     :on_frame(_) => :on_frame(decoded(reply, 200))
     :feed(_) => :feed(decoded(reply, 200))
     :plan(_) => :plan(decoded(reply, 200))
+    :merged_plan(_, _) => :merged_plan(decoded(reply, 200))
   }
 }
 
@@ -1121,16 +1123,43 @@ fn Scene.follow(self, take seen: Int, polls: Int) -> List<Call> {
   calls
 }
 
+// The same by merged plans, passing each one's `through` back.
+fn Scene.catch_up(self, take seen: Int, polls: Int) -> List<Call> {
+  var calls = List<Call>()
+  for _ in 0..polls {
+    polled = @timed(:bo, :merged_plan(seen, 100))
+    calls.push(polled)
+    some(:merged_plan(plan)) = polled.result else panic("`through` can always be passed back")
+    seen = plan.through
+  }
+
+  calls
+}
+
+type Pipeline = follows | catches_up
+
+fn Scene.poll(self, pipeline: Pipeline, seen: Int, polls: Int) -> List<Call> {
+  match pipeline {
+    :follows => @follow(seen, polls)
+    :catches_up => @catch_up(seen, polls)
+  }
+}
+
 // Each animator sends their requests while the others do, and while the pipeline follows. All of
 // the answers, and the shot that's left, have to be the model's for some order of those requests.
-fn Scene.race(self, before: ModelShot, animators: [List<(Person, Request)>]) {
+fn Scene.race(
+  self,
+  before: ModelShot,
+  animators: [List<(Person, Request)>],
+  pipeline: Pipeline = :follows,
+) {
   known = before.history.size
   (written, followed) = tasks.all(
     () => tasks.map(animators, requests => requests.map(((who, request)) => @timed(who, request))),
-    () => @follow(known, polls: 3),
+    () => @poll(pipeline, known, polls: 3),
   )
 
-  afterward = @follow(known, polls: 1) + [@timed(:bo, :list_attachments)]
+  afterward = @poll(pipeline, known, polls: 1) + [@timed(:bo, :list_attachments)]
   calls = concurrency_check.merge(written + [followed, afterward])
   expect calls.all(call => call.result is not none)
   expect concurrency_check.find_violation(before, calls, (expected, call) => {
@@ -1192,6 +1221,22 @@ test "nobody sees part of an edit, or changes the shot in the middle of one" {
     opening = [hold("cup", "hand", 0, 2), hold("hand", "cup", 7, 9), hold("arm", "cup", 0, 9)]
     scene.compare(edit expected, :ann, :edited(Edit { publish: opening }))
     simulate(only: [], () => scene.race(expected, [[(:ann, :edited(swap))], [(:admin, rival)]]))
+  })
+}
+
+test "a pipeline that passes `through` back misses nothing, while animators are saving" {
+  set_time_limit(3m)
+  with_server(() => {
+    scene = set_scene()
+    var expected = ModelShot {}
+    scene.compare(edit expected, :ann, wish_for(:cup, :hand, 0, 9))
+    turn = Edit { publish: [hold("hand", "cup", 4, 6)], withdraw: [1] }
+    animators: List<List<(Person, Request)>> = [
+      [(:ann, :edited(turn)), (:ann, :revise(:cup, [Frames(5, 9)]))],
+      [(:admin, :revise(:hand, [Frames(0, 5)])), (:admin, wish_for(:arm, :hand, 0, 9))],
+    ]
+
+    simulate(only: [], () => scene.race(expected, animators, :catches_up))
   })
 }
 

@@ -201,3 +201,16 @@ pub fn plan_between(before: [Attachment], after: [Attachment]) -> List<List<Step
 fn is_stale(before: [Attachment], after: [Attachment], object: Str, frame: Int) -> Bool {
   leaders(before, object, frame) != leaders(after, object, frame)
 }
+
+// All the work of these plans. An object waits one stage for each of its leaders that has work too.
+pub fn merged_plan(plans: [List<List<Step>>], links: [Attachment]) -> List<List<Step>> {
+  work = plans.flat_map(stages => stages.flat_map(stage => stage))
+  staged((object, frame) => {
+    if not has_work(work, object, frame) { return none }
+    leaders(links, object, frame).count(leader => has_work(work, leader, frame))
+  })
+}
+
+fn has_work(steps: [Step], object: Str, frame: Int) -> Bool {
+  steps.any(step => step.object.value == object and step.frames.first <= frame <= step.frames.last)
+}

@@ -36,6 +36,7 @@ pub type Request =
   | on_frame(Int)
   | feed(after: Int)
   | plan(number: Int)
+  | merged_plan(after: Int, limit: Int)
 
 // These are written from README.md, and have all of a reply but its time and its error's sentence.
 pub data Revision is Json {
@@ -48,6 +49,7 @@ pub data Revision is Json {
 }
 
 pub data Plan is Json { revision: Revision, stages: List<Stage> }
+pub data MergedPlan is Json { through: Int, last_revision: Int, stages: List<Stage> }
 pub data Feed is Json { items: List<Revision>, last_revision: Int }
 pub data Listing is Json { revision: Int, items: List<Attachment> }
 pub data Timeline is Json { revision: Int, stretches: List<Stretch> }
@@ -70,9 +72,16 @@ pub type Answer =
   | on_frame(FrameView)
   | feed(Feed)
   | plan(Plan)
+  | merged_plan(MergedPlan)
 
-// The attachments that stand now, each revision so far, and each id that has been used.
-pub data ModelShot { links: List<Attachment> = [], history: List<Plan> = [], ids: List<Int> = [] }
+// The attachments that stand now, each revision so far, and each id that has been used. `stood` has
+// the attachments from each revision that changed them.
+pub data ModelShot {
+  links: List<Attachment> = [],
+  history: List<Plan> = [],
+  ids: List<Int> = [],
+  stood: List<(Int, List<Attachment>)> = [],
+}
 
 pub fn ModelShot.answer(edit self, who: Person, request: Request) -> Answer {
   revision = @history.size
@@ -106,7 +115,17 @@ pub fn ModelShot.answer(edit self, who: Person, request: Request) -> Answer {
       :feed(Feed { items, last_revision: revision })
     }
     :plan(number) => :plan(@history.get(number - 1) else return :not_found)
+    :merged_plan(after, limit) => @answer_merged_plan(after, limit)
   }
+}
+
+fn ModelShot.answer_merged_plan(self, after: Int, limit: Int) -> Answer {
+  if after < 0 or after > @history.size or limit < 1 or limit > 100 { return :bad_form }
+  covered = @history.filter(plan => after < plan.revision.number <= after + limit)
+  through = covered.last()?.revision.number else after
+  links = @stood.last_where(((since, _)) => since <= through).map(each => each.1) else []
+  stages = model.merged_plan(covered.map(plan => plan.stages), links)
+  :merged_plan(MergedPlan { through, last_revision: @history.size, stages })
 }
 
 fn Person.may_change(self, link: Attachment) -> Bool {
@@ -162,6 +181,7 @@ fn refused(refusal: Refusal, links: [Attachment]) -> Answer {
 
 fn ModelShot.stand(edit self, take links: List<Attachment>) {
   for link in links { @ids.push_unique(link.id) }
+  @stood.push((@history.size, links))
   @links = links
 }
 
@@ -260,5 +280,9 @@ pub fn ModelShot.questions(self) -> List<Request> {
   for prop in Prop.all { asked.push(:timeline(prop, model.whole_shot)) }
   for frame in model.whole_shot.first..=model.whole_shot.last { asked.push(:on_frame(frame)) }
   for number in 0..=@history.size + 1 { asked.push(:plan(number)) }
+  for after in 0..=@history.size + 1 {
+    for limit in [1, 3, 100] { asked.push(:merged_plan(after, limit)) }
+  }
+
   asked
 }

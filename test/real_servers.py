@@ -165,6 +165,38 @@ def follow_while_animators_work(animators=8):
         assert expect(200, "GET", f"{shot}/revisions/{plan['revision']['number']}") == plan
 
 
+def work_in(stages):
+    """Each object and frame in a plan, as often as it's there."""
+    return [
+        (step["object"], frame)
+        for stage in stages for step in stage
+        for frame in range(step["frames"]["first"], step["frames"]["last"] + 1)
+    ]
+
+
+def catch_up_while_animators_work(animators=8):
+    """The pipeline passes `through` back, and each reply has just the work of its revisions' plans."""
+    shot = add_shot("behind")
+    after, replies = 0, []
+    with ThreadPoolExecutor(animators) as pool:
+        work = [pool.submit(animate, shot, seed) for seed in range(animators)]
+        while True:
+            is_quiet = all(each.done() for each in work)
+            status, plan = call("GET", f"{shot}/plan?after={after}", copy=len(replies) % 2)
+            assert status == 200 and plan["through"] == min(after + 100, plan["last_revision"]), plan
+            replies.append((after, plan))
+            after = plan["through"]
+            if is_quiet and after == plan["last_revision"]:
+                break
+
+    for each in work:
+        each.result()
+    assert after == expect(200, "GET", f"{shot}/revisions")["last_revision"]
+    for after, plan in replies:
+        covered = [expect(200, "GET", f"{shot}/revisions/{number + 1}") for number in range(after, plan["through"])]
+        assert sorted(work_in(plan["stages"])) == sorted({key for own in covered for key in work_in(own["stages"])})
+
+
 def end_a_token_while_it_writes(writers=24):
     """Changes are queued for the shot when their token is ended, and none may be saved afterward."""
     shot = add_shot("dismissed")
@@ -357,6 +389,7 @@ try:
     for turn in range(5):
         race_round_a_ring(f"ring {turn}")
     follow_while_animators_work()
+    catch_up_while_animators_work()
     end_a_token_while_it_writes()
     race_to_issue_tokens()
     fill_a_shot()
