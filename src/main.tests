@@ -872,6 +872,30 @@ test "a merged plan is ordered as its last revision left the shot, and keeps wha
   })
 }
 
+test "a merged plan that could be very long covers fewer revisions, and the next goes on from there" {
+  set_time_limit(2m)
+  with_server(() => {
+    // With this chain, a range of bead 0's is 500 pieces.
+    shot = add_shot()
+    chain = List.filled_by(499, at => hold("bead {at + 1}", "bead {at}", 1, 999))
+    for links in chain.chunks(100) { _ = Edit { publish: links }.send(admin(), shot) }
+
+    // Revisions 6 to 8 have 150,000 pieces, and 9 and 10 have one more each.
+    for first in [1, 201, 401] {
+      ranges = List.filled_by(100, at => Frames(first + 2 * at, first + 2 * at))
+      _ = revise(admin(), shot, "bead 0", ranges)
+    }
+
+    for object in ["hat", "lamp"] { _ = revise(admin(), shot, object, [Frames(1, 9)]) }
+
+    expect admin().get("{shot}/plan?after=5&limit=3").int_at("through") == 8
+    halved = admin().get("{shot}/plan?after=5&limit=4")
+    expect halved.int_at("through") == 7 and halved.int_at("last_revision") == 10
+    expect halved.body == admin().get("{shot}/plan?after=5&limit=2").body
+    expect admin().get("{shot}/plan?after=7").int_at("through") == 10
+  })
+}
+
 // ## Roles
 
 fn set_up_crew(name: Str) -> Customer {

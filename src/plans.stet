@@ -261,7 +261,7 @@ spec fn has_parent_in(steps: [Step], links: [Attachment], object: Str, frame: In
 }
 
 // What is directly attached to these steps' objects, during these steps' frames.
-fn followers(rig: Rig, steps: [Step]) -> List<Step> {
+pub fn followers(rig: Rig, steps: [Step]) -> List<Step> {
   claim every object: Name, frame: Frame {
     recomputes(result, object, frame) == has_parent_in(steps, rig.attachments, object, frame)
   }

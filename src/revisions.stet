@@ -107,10 +107,18 @@ fn send_merged_plan(reader: Reader, edit out: http.Stream, shot_id: Int, unseen:
   send_stages(edit out, members, backlog.stages(covered.rig, covered.revised))
 }
 
+// Leaves out the later half of the revisions until their plan is sure to be short, or one is left.
 fn cover(edit tx: Tx, shot_id: Int, unseen: Unseen) -> Covered {
-  revised = find_unseen(edit tx, shot_id, unseen).map(revision => revision.revised())
-  through = unseen.after + revised.size  // Revisions are numbered with no gaps.
-  Covered { revised, through, rig: shots.rig_at(edit tx, shot_id, through) }
+  var revised = find_unseen(edit tx, shot_id, unseen).map(revision => revision.revised())
+  loop {
+    through = unseen.after + revised.size  // Revisions are numbered with no gaps.
+    rig = shots.rig_at(edit tx, shot_id, through)
+    if revised.size <= 1 or backlog.is_short(rig, revised, backlog.max_pieces) {
+      return Covered { revised, through, rig }
+    }
+
+    revised.truncate(revised.size / 2)
+  }
 }
 
 // Sends an object with these members and then the stages. It goes a step at a time, since a plan
