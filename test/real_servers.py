@@ -1,5 +1,6 @@
 #!/usr/bin/env python3
 """Races two real copies of the server on one database, and then asks for the largest replies."""
+import contextlib
 import json
 import os
 import random
@@ -370,6 +371,11 @@ def ask_for_the_longest_plan_of_an_edit(lifts=403, retimed=97):
     status, plan = call("GET", f"{shot}/revisions/{number}", copy=SMALL)
     assert status == 200 and plan["stages"] == tried
 
+    # A merged plan covers its first revision however long that is, and then no more.
+    expect(201, "POST", f"{shot}/revisions", {"object": "hat", "ranges": [whole]})
+    status, plan = call("GET", f"{shot}/plan?after={number - 1}", copy=SMALL)
+    assert status == 200 and plan == {"through": number, "last_revision": number + 1, "stages": tried}
+
     # The end of the chain is recomputed once on every frame.
     cuts = sorted((*step["frames"].values(),) for stage in tried for step in stage if step["object"] == chain[-1])
     assert [first for first, _ in cuts] + [whole["last"] + 1] == [whole["first"]] + [last + 1 for _, last in cuts]
@@ -377,27 +383,34 @@ def ask_for_the_longest_plan_of_an_edit(lifts=403, retimed=97):
     assert sum(map(len, tried)) > 685_000
 
 
-servers = [
-    subprocess.Popen([os.environ["PROGRAM"]], env={
-        **os.environ, "PORT": str(port), "ADMIN_TOKEN": TOKEN, **({"STET_MEMORY": "256M"} if copy == SMALL else {}),
-    })
-    for copy, port in enumerate(PORTS)
-]
-try:
-    for copy in range(len(servers)):
-        wait_until_up(copy)
-    for turn in range(5):
-        race_round_a_ring(f"ring {turn}")
-    follow_while_animators_work()
-    catch_up_while_animators_work()
-    end_a_token_while_it_writes()
-    race_to_issue_tokens()
-    fill_a_shot()
-    ask_for_the_longest_plan()
-    send_the_largest_edits()
-    ask_for_the_longest_plan_of_an_edit()
-finally:
-    for server in servers:
-        server.terminate()
-    for server in servers:
-        server.wait()
+@contextlib.contextmanager
+def two_servers():
+    servers = [
+        subprocess.Popen([os.environ["PROGRAM"]], env={
+            **os.environ, "PORT": str(port), "ADMIN_TOKEN": TOKEN, **({"STET_MEMORY": "256M"} if copy == SMALL else {}),
+        })
+        for copy, port in enumerate(PORTS)
+    ]
+    try:
+        for copy in range(len(servers)):
+            wait_until_up(copy)
+        yield
+    finally:
+        for server in servers:
+            server.terminate()
+        for server in servers:
+            server.wait()
+
+
+if __name__ == "__main__":
+    with two_servers():
+        for turn in range(5):
+            race_round_a_ring(f"ring {turn}")
+        follow_while_animators_work()
+        catch_up_while_animators_work()
+        end_a_token_while_it_writes()
+        race_to_issue_tokens()
+        fill_a_shot()
+        ask_for_the_longest_plan()
+        send_the_largest_edits()
+        ask_for_the_longest_plan_of_an_edit()
