@@ -130,6 +130,7 @@ fn topmost(rig: Rig, changed: [Step]) -> List<Step> {
 
   spec links = rig.attachments
   objects = Set.of(changed.map(step => step.object.value))
+  cuts = by_object(changed)
   var covered = List<Step>(), level = copy changed, depth = 0
   while not level.is_empty() {
     decreases links.size + 1 - depth
@@ -170,12 +171,12 @@ fn topmost(rig: Rig, changed: [Step]) -> List<Step> {
     covered.append(below.filter(step => objects.has(step.object.value)))
 
     // What's under a changed object is found from there, so that nothing is visited twice.
-    level = without(below, changed)
+    level = without(below, cuts)
     depth += 1
   }
 
   proof covers_all(covered, links, changed, depth)
-  without(changed, covered)
+  without(changed, by_object(covered))
 }
 
 // Whether `covered` has each changed object whose parent is less than `depth` from a changed one.
@@ -313,25 +314,39 @@ pub fn merged(take steps: List<Step>) -> Stage {
   stage
 }
 
-// The parts of the steps that aren't among the cuts.
-fn without(steps: [Step], cuts: [Step]) -> List<Step> {
+type StepsByObject = Map<Name, List<Step>>
+
+spec fn lists(steps: StepsByObject, object: Name, frame: Frame) -> Bool {
+  steps.get(object) is some(own) and any step in own { step.frames.has(frame) }
+}
+
+fn by_object(steps: [Step]) -> StepsByObject {
   claim every object: Name, frame: Frame {
-    recomputes(result, object, frame)
-      == (recomputes(steps, object, frame) and not recomputes(cuts, object, frame))
+    lists(result, object, frame) == recomputes(steps, object, frame)
   }
 
-  by_object = cuts.group_by(cut => cut.object.value)
+  steps.group_by(step => step.object.value)
+}
+
+// The parts of the steps that aren't among the cuts.
+fn without(steps: [Step], cuts: StepsByObject) -> List<Step> {
+  claim every object: Name, frame: Frame {
+    recomputes(result, object, frame)
+      == (recomputes(steps, object, frame) and not lists(cuts, object, frame))
+  }
+
   var left = List<Step>()
   for at, step in steps {
     invariant every object: Name, frame: Frame {
       recomputes(left, object, frame)
-        == (recomputes(steps[..at], object, frame) and not recomputes(cuts, object, frame))
+        == (recomputes(steps[..at], object, frame) and not lists(cuts, object, frame))
     }
 
-    own: [Step] = if by_object.get(step.object.value) is some(group) { group } else { [] }
-    gaps = own.map(cut => cut.frames)
+    // In a merged plan an object may have thousands of cuts, so only those that matter are sorted.
+    own: [Step] = if cuts.get(step.object.value) is some(group) { group } else { [] }
+    gaps = own.filter_map(cut => cut.frames.overlap(step.frames))
     prove every frame: Frame {
-      includes(gaps, frame) == recomputes(cuts, step.object.value, frame)
+      includes(gaps, frame) == (step.frames.has(frame) and lists(cuts, step.object.value, frame))
     }
 
     left.append(step.without(gaps))
