@@ -25,13 +25,13 @@ spec fn is_stage(steps: [Step], rig: Rig, tops: [Step], distance: Int) -> Bool {
   }
 }
 
-spec fn has(plan: [Stage], object: Str, frame: Int) -> Bool {
+pub spec fn has(plan: [Stage], object: Str, frame: Int) -> Bool {
   any stage in plan { recomputes(stage, object, frame) }
 }
 
 // Whether on any frame, an object is in just one stage, which is after that of anything that drives
 // it.
-spec fn is_in_order(plan: [Stage], links: [Attachment]) -> Bool {
+pub spec fn is_in_order(plan: [Stage], links: [Attachment]) -> Bool {
   every late in 0..plan.size, early in 0..plan.size, object: Name, leader: Name, frame: Frame {
     if moves_with(links, object, leader, frame)
         and recomputes(plan[late], object, frame)
@@ -39,6 +39,14 @@ spec fn is_in_order(plan: [Stage], links: [Attachment]) -> Bool {
       if object == leader { early == late } else { early < late }
     }
   }
+}
+
+// Whether no stage is empty, and all work after the first stage has a parent in the one before it.
+pub spec fn has_no_slack(plan: [Stage], links: [Attachment]) -> Bool {
+  (every stage in plan { stage.size > 0 })
+    and every at in 1..plan.size, object: Name, frame: Frame {
+      if recomputes(plan[at], object, frame) { has_parent_in(plan[at - 1], links, object, frame) }
+    }
 }
 
 // The plan for one revised object.
@@ -57,8 +65,8 @@ pub fn stages(rig: Rig, revised: Name, ranges: [Frames]) -> List<Stage> {
   stages_below(rig, ranges.map(frames => Step { object: rig.share(revised), frames }))
 }
 
-// The plan for an edit, which changed the parents of these steps' objects. One that now follows
-// another of them has to wait for it.
+// The plan for an edit, which changed the parents of these steps' objects, or for a backlog that
+// revised them. One that now follows another of them has to wait for it.
 pub fn stages_of_edit(rig: Rig, changed: [Step]) -> List<Stage> {
   claim terminates
   claim never panics except [rigs.give_up]
@@ -69,6 +77,7 @@ pub fn stages_of_edit(rig: Rig, changed: [Step]) -> List<Stage> {
   }
 
   claim if is_sound(rig.attachments) { is_in_order(result, rig.attachments) }
+  claim has_no_slack(result, rig.attachments)
 
   tops = topmost(rig, changed)
   proof if is_sound(rig.attachments) { meaning.tops_reach_as_much(rig.attachments, tops, changed) }
@@ -91,6 +100,8 @@ fn stages_below(rig: Rig, tops: [Step]) -> List<Stage> {
     keeps_order(result, rig, tops)
   }
 
+  claim has_no_slack(result, rig.attachments)
+
   var done = List<Stage>()
   var stage = merged(tops)
   while not stage.is_empty() {
@@ -99,6 +110,7 @@ fn stages_below(rig: Rig, tops: [Step]) -> List<Stage> {
     // A stage's position is its distance from a top, which is what orders the plan.
     invariant every at in 0..done.size { is_stage(done[at], rig, tops, at) }
     invariant is_stage(stage, rig, tops, done.size)
+    invariant every each in done { each.size > 0 }
 
     if done.size > rig.attachments.size {
       proof if is_sound(rig.attachments) {
