@@ -18,6 +18,7 @@ pub fn stages(rig: Rig, backlog: [Revised]) -> List<Stage> {
   claim never panics except [rigs.give_up]
   claim if is_sound(rig.attachments) { plans.is_in_order(result, rig.attachments) }
   claim plans.has_no_slack(result, rig.attachments)
+  claim every stage in result { plans.is_tidy(stage) }
   claim every object: Name, frame: Frame {
     if is_sound(rig.attachments) {
       plans.has(result, object, frame)

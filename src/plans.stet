@@ -49,6 +49,16 @@ pub spec fn has_no_slack(plan: [Stage], links: [Attachment]) -> Bool {
     }
 }
 
+// Whether the steps are in order of object and then of frame, and no two of an object's overlap or
+// touch.
+pub spec fn is_tidy(steps: [Step]) -> Bool {
+  every late in 0..steps.size, early in 0..late {
+    steps[early].object.value < steps[late].object.value
+      or (steps[early].object.value == steps[late].object.value
+        and steps[early].frames.last + 1 < steps[late].frames.first)
+  }
+}
+
 // The plan for one revised object.
 pub fn stages(rig: Rig, revised: Name, ranges: [Frames]) -> List<Stage> {
   claim terminates
@@ -78,6 +88,7 @@ pub fn stages_of_edit(rig: Rig, changed: [Step]) -> List<Stage> {
 
   claim if is_sound(rig.attachments) { is_in_order(result, rig.attachments) }
   claim has_no_slack(result, rig.attachments)
+  claim every each in result { is_tidy(each) }
 
   tops = topmost(rig, changed)
   proof if is_sound(rig.attachments) { meaning.tops_reach_as_much(rig.attachments, tops, changed) }
@@ -101,6 +112,7 @@ fn stages_below(rig: Rig, tops: [Step]) -> List<Stage> {
   }
 
   claim has_no_slack(result, rig.attachments)
+  claim every each in result { is_tidy(each) }
 
   var done = List<Stage>()
   var stage = merged(tops)
@@ -110,7 +122,7 @@ fn stages_below(rig: Rig, tops: [Step]) -> List<Stage> {
     // A stage's position is its distance from a top, which is what orders the plan.
     invariant every at in 0..done.size { is_stage(done[at], rig, tops, at) }
     invariant is_stage(stage, rig, tops, done.size)
-    invariant every each in done { each.size > 0 }
+    invariant is_tidy(stage) and every each in done { each.size > 0 and is_tidy(each) }
 
     if done.size > rig.attachments.size {
       proof if is_sound(rig.attachments) {
@@ -307,11 +319,19 @@ pub fn merged(take steps: List<Step>) -> Stage {
     recomputes(result, object, frame) == recomputes(old steps, object, frame)
   }
 
+  claim is_tidy(result)
+
   steps.sort_by(step => (step.object.value[..], step.frames.first))
   var stage = Stage()
   for at, step in steps {
     invariant every object: Name, frame: Frame {
       recomputes(stage, object, frame) == recomputes(steps[..at], object, frame)
+    }
+
+    invariant is_tidy(stage)
+    invariant every done in stage, next in at..steps.size {
+      (done.object.value[..], done.frames.first)
+        <= (steps[next].object.value[..], steps[next].frames.first)
     }
 
     if edit stage.last() is some(previous)
