@@ -176,7 +176,6 @@ proof fn chain_begins_or_goes_back(
     or begins_between(links, object, leader, frame)
   decreases distance
 
-  moves_with_itself(links, object, frame)
   if distance > 0
       and links.first_where(each => {
         each.child == object

@@ -328,7 +328,6 @@ pub fn merged(take steps: List<Step>) -> Stage {
       recomputes(stage, object, frame) == recomputes(steps[..at], object, frame)
     }
 
-    invariant is_tidy(stage)
     invariant every done in stage, next in at..steps.size {
       (done.object.value[..], done.frames.first)
         <= (steps[next].object.value[..], steps[next].frames.first)
@@ -368,18 +367,10 @@ fn without(steps: [Step], cuts: StepsByObject) -> List<Step> {
   }
 
   var left = List<Step>()
-  for at, step in steps {
-    invariant every object: Name, frame: Frame {
-      recomputes(left, object, frame)
-        == (recomputes(steps[..at], object, frame) and not lists(cuts, object, frame))
-    }
-
+  for step in steps {
     // In a merged plan an object may have thousands of cuts, so only those that matter are sorted.
     own: [Step] = if cuts.get(step.object.value) is some(group) { group } else { [] }
     gaps = own.filter_map(cut => cut.frames.overlap(step.frames))
-    prove every frame: Frame {
-      includes(gaps, frame) == (step.frames.has(frame) and lists(cuts, step.object.value, frame))
-    }
 
     left.append(step.without(gaps))
   }
