@@ -93,7 +93,7 @@ def slide_a_hundred_holds(edits=99):
 
 
 def fall_far_behind_in_a_full_shot():
-    """Merged whole, these movements would make ten million steps."""
+    """Merged whole, these movements would make nine million steps."""
     shot, after = shot_with("far behind", [])
     move(shot, 0, singles(9000))
     publish_in_edits(shot, [link(name(i + 1), name(i), **WHOLE) for i in range(1000)])
