@@ -1264,6 +1264,22 @@ test "a pipeline that passes `through` back misses nothing, while animators are 
   })
 }
 
+// This is short, so that many more orders of the server's tasks are tried.
+test "a merged plan is wholly from before a change, or wholly from after it" {
+  with_server(() => {
+    shot = add_shot()
+    _ = revise(admin(), shot, "hand", [Frames(1, 9)])
+    simulate(only: [], () => {
+      (_, plan) = tasks.all(
+        () => publish(admin(), shot, "cup", "hand", Frames(5, 12)),
+        () => merged_plan(admin(), shot, ""),
+      )
+
+      expect plan is "1 of 1: [hand 1-9]" | "2 of 2: [cup 10-12, hand 1-9] [cup 5-9]"
+    })
+  })
+}
+
 type FewActions = List<Action> where it.size <= 3
 
 test "three animators and the pipeline agree with some order of their requests" (
