@@ -1264,7 +1264,6 @@ test "a pipeline that passes `through` back misses nothing, while animators are 
   })
 }
 
-// This is short, so that many more orders of the server's tasks are tried.
 test "a merged plan is wholly from before a change, or wholly from after it" {
   with_server(() => {
     shot = add_shot()
