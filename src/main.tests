@@ -946,6 +946,71 @@ test "no route serves a token that's ended while the request is arriving" {
   })
 }
 
+// ## Ending a token
+
+// Holds the statement's locks for two seconds. Meanwhile a request is sent, and then `end` is run.
+fn held_up_by<T: Owned>(lock: sql.Statement, send: fn() -> Reply, end: fn() -> T) -> (Reply, T) {
+  var own = test_db.of_scene()
+  own.idle_transaction_timeout = none
+  (_, reply, ended) = tasks.all(
+    () => with db.Pool = db.new_pool(), db.Db = own {
+      db.transaction_no_retry(tx => {
+        _ = tx.execute_and_count(lock)
+        wait(2s)
+        tx.rollback()
+      })
+    },
+    () => {
+      wait(500ms)
+      send()
+    },
+    () => {
+      wait(1s)
+      end()
+    },
+  )
+
+  (reply, ended)
+}
+
+fn end_token(id: Int) {
+  expect admin().post("/accounts/{id}/token", "").status() == 201
+}
+
+test "one of the staff can't issue a token once their own has been ended, however long the list" {
+  inserts: [Sql] = [
+    "insert into account (name, role, token_hash) values ('sam', 'staff', sha256('stored for sam'))",
+    "insert into account (name, role) select 'spare', 'staff' from generate_series(3, 800)",
+    "analyze account",
+  ]
+
+  test_db.run(main, database.Migrations.steps, inserts: inserts, () => {
+    (issued, _) = held_up_by(
+      "select 1 from account where id = 800 for key share",
+      () => with_token("sam", "stored for sam").post("/accounts/800/token", ""),
+      () => end_token(2),
+    )
+
+    expect issued.status() == 401
+    expect test_db.rows("select id from account where issued_by = 2") == []
+  })
+}
+
+test "a request that's waiting for its shot gets 401 once its token has been ended" {
+  request: Request = each(wish_for(:hand, :cup, 1, 9), :retime(1, Frames(1, 9)))
+  with_server(() => {
+    scene = set_scene()
+    _ = scene.call(:ann, wish_for(:cup, :hand, 1, 9))
+    (reply, _) = held_up_by(
+      "select 1 from shot for update",
+      () => scene.call(:ann, request),
+      () => end_token(2),
+    )
+
+    expect reply.status() == 401
+  })
+}
+
 // ## The whole server against the model
 
 // A real shot, and a client for each Person.
