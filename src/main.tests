@@ -1011,6 +1011,102 @@ test "a request that's waiting for its shot gets 401 once its token has been end
   })
 }
 
+// For each route that writes, a request that it would save after `set_up_for_writes`.
+data Write { method: Text, pattern: Text, body: Text }
+
+fn write_to(method: Str, pattern: Str, body: Str = "") -> Write { Write { method, pattern, body } }
+
+const writes: List<Write> = [
+  write_to("POST", "/accounts", `{"name":"spare","role":"staff"}`),
+  write_to("POST", "/accounts/:id/token"),
+  write_to("POST", "/shots", `{"name":"stairs"}`),
+  write_to(
+    "POST",
+    "/shots/:shot_id/attachments",
+    `{"child":"hat","parent":"head","frames":{"first":1,"last":9}}`,
+  ),
+  write_to("PUT", "/shots/:shot_id/attachments/:id/frames", `{"first":1,"last":5}`),
+  write_to("DELETE", "/shots/:shot_id/attachments/:id"),
+  write_to("POST", "/shots/:shot_id/edits", `{"withdraw":[3]}`),
+  write_to("POST", "/shots/:shot_id/revisions", `{"object":"cup","ranges":[{"first":1,"last":9}]}`),
+]
+
+fn Write.path(self) -> Text { @pattern.replace(":shot_id", "1").replace(":id", "3") }
+fn Write.send(self, client: TestClient) -> Reply { client.call(@method, @path(), @body) }
+
+// Returns account 2, who is on the staff. There's also an account 3, and an attachment 3 of theirs.
+fn set_up_for_writes() -> TestClient {
+  sam = add_account("sam", :staff)
+  _ = Edit { publish: beads(0, 3) }.send(add_account("ann"), add_shot())
+  sam
+}
+
+test "`writes` has every route that writes" {
+  with_server(() => {
+    served = scenarios.served_routes().filter(((method, _)) => method != "GET")
+    expect served.sorted() == writes.map(write => (write.method, write.pattern)).sorted()
+  })
+}
+
+// A write to any row but account 2 then waits as it commits, for whoever holds advisory lock 1.
+const stall_commits: Sql = """
+  create function stall() returns trigger language plpgsql as $$ begin
+    if tg_table_name <> 'account' or to_jsonb(new)->>'id' <> '2' then
+      perform pg_advisory_xact_lock_shared(1);
+    end if;
+    return null;
+  end $$;
+  do $$ declare name text; begin
+    for name in select tablename from pg_tables where schemaname = current_schema() loop
+      execute format('create constraint trigger stall after insert or update or delete on %I
+        initially deferred for each row execute function stall()', name);
+    end loop;
+  end $$
+  """
+
+test "on every route, what's read after a token's ending has all that the token will ever save" {
+  write = each(writes)
+  test_db.run(main, database.Migrations.steps, inserts: [stall_commits], () => {
+    sam = set_up_for_writes()
+    (reply, when_ended) = held_up_by(
+      "select pg_advisory_xact_lock(1)",
+      () => write.send(sam),
+      () => {
+        end_token(2)
+        test_db.read_rows()
+      },
+    )
+
+    expect test_db.read_rows() == when_ended
+    expect reply.status() is 200 | 201 | 204 or reply.text_at("code") == "already_done"
+  })
+}
+
+test "whatever a change that's waiting for its shot would have got, an ended token's gets 401" (
+  wishes: Wishes,
+  action: Action,
+) {
+  with_server(() => {
+    scene = set_scene()
+    var expected = ModelShot {}
+    for (who, wish) in wishes { scene.compare(edit expected, who, :publish(wish)) }
+    request = expected.request_for(action)
+    (reply, when_ended) = held_up_by(
+      "select 1 from shot for update",
+      () => scene.call(:ann, request),
+      () => {
+        end_token(2)
+        test_db.read_rows()
+      },
+    )
+
+    // A dry run doesn't wait for its shot, and nor does a request that can't be read.
+    is_dry = request is :edited(wanted) and wanted.dry_run
+    expect (reply.status() == 401) == not (is_dry or expected.answer(:ann, request) == :bad_form)
+    expect test_db.read_rows() == when_ended
+  })
+}
+
 // ## The whole server against the model
 
 // A real shot, and a client for each Person.
