@@ -1226,6 +1226,9 @@ test "every answer in a history of edits agrees with the model" (wishes: Wishes,
 
 // ## Faults
 
+// A write goes on after its client has been cut off, and could be saved between two reads.
+fn let_writes_finish() { wait(1s) }
+
 test "whatever fails, a retried retiming and withdrawal are each saved once, and whole" {
   set_time_limit(3m)
   with_server(() => {
@@ -1266,6 +1269,7 @@ test "whatever fails, an edit is seen whole or not at all, and a retry saves it 
     })
 
     simulate(() => { _ = keyed.call(:ann, handover) })
+    let_writes_finish()
 
     reply = expected.answer(:ann, handover)
     questions = [Request.list_attachments, :feed(0), :plan(2)]
@@ -1586,6 +1590,7 @@ test "whatever fails, a token and its issuer are replaced together or not at all
   with_server(() => {
     (sam, ann) = (add_account("sam", :staff), add_account("ann"))
     simulate(() => { _ = sam.post("/accounts/3/token", "") })
+    let_writes_finish()
     issuer = admin().get("/accounts").int_at("items.2.token_issued_by")
     expect (ann.get("/shots").status(), issuer) is (200, 1) | (401, 2)
   })
