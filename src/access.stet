@@ -1,5 +1,6 @@
 // Who is calling, and which rows they may reach. A statement takes each table from one of these
-// functions. Everyone who is signed in may read every shot, and writing takes a role.
+// functions. Everyone who is signed in may read every shot, and writing takes a role and a held
+// token.
 
 import error
 import json { Json }
@@ -48,7 +49,7 @@ fn find_bearer(take hash: [u8; 32]) -> auth.LookupResult<Bearer> {
 
 fn id_of(bearer: Bearer) -> Text { "{bearer.account_id}" }
 
-// A caller who has at least this rank, and whose token still stands.
+// A caller who has at least this rank, and whose token stood when the transaction began.
 pub check Admitted<least> { pub account_id: Int, rank: Int, token_hash: [u8; 32]? }
 
 // Each takes in the roles above it too.
@@ -75,12 +76,60 @@ pub fn admit_again(edit tx: Tx, reader: Reader) { check_token(edit tx, reader.to
 fn check_token(edit tx: Tx, token_hash: [u8; 32]?) {
   if token_hash is some(hash)
       and tx.one<Int>("select id from {Accounts.rows()} where token_hash = {hash}") is none {
-    fail error.new(401, "sign in to do this")
+    fail token_ended()
   }
 }
 
+fn token_ended() -> error.Error { error.new(401, "sign in to do this") }
+
 pub fn may_change_work_of(animator: Animator, author_id: Int) -> Bool {
   animator.account_id == author_id or animator.rank == Int(Role.staff)
+}
+
+// ## Holding a token
+
+// A caller whose token stands, and can't be ended until this transaction is over. Every write takes
+// one, since a serializable transaction can otherwise commit after an ending that it didn't see.
+pub check Held<least> { pub account_id: Int }
+
+pub type HeldAnimator = Held<1>
+pub type HeldStaff = Held<2>
+
+// If the token has been ended since the transaction began, the row's lock is a conflict. The
+// transaction is then run again, and its caller isn't admitted.
+pub fn hold_token<least>(edit tx: Tx, caller: Admitted<least>) -> Held<least> {
+  if caller.token_hash is some(hash) {
+    _ = tx.one<Int>("select id from {Accounts.rows()} where token_hash = {hash} for share")
+      else fail token_ended()
+  }
+
+  Held { account_id: caller.account_id }
+}
+
+// Returns the shot's last revision too. The token is only held once the shot is, so an ending
+// doesn't wait for the shot's queue, and whoever was in that queue gets 401.
+pub fn lock_shot(edit tx: Tx, animator: Animator, id: Int) -> (HeldAnimator, Int) {
+  found = tx.one<Int>("select last_revision from {Shots.rows()} where id = {id} for no key update")
+  (hold_token(edit tx, animator), error.found(found))
+}
+
+// Waits until nobody holds that account's token, so that the caller can end it. The transaction has
+// to be at read committed, to see what was saved while it waited.
+pub fn lock_account(edit tx: Tx, staff: Staff, id: Int) -> HeldStaff {
+  _ = tx.one<Int>("select id from {Accounts.rows()} where id = {id} for update")
+
+  // Endings commit one at a time, which holds the caller's token too. With `hold_token`, two of the
+  // staff who were ending each other's would deadlock.
+  tx.execute("select pg_advisory_xact_lock({lock_named("endings")})")
+  check_token(edit tx, staff.token_hash)
+  Held { account_id: staff.account_id }
+}
+
+type LockKey {}
+
+// Advisory locks belong to the whole database, which another schema may share.
+fn lock_named(name: Str) -> sql.Fragment<LockKey> {
+  "hashtextextended(current_schema() || ' ' || {name}, 0)"
 }
 
 // ## Tables
@@ -92,7 +141,7 @@ Accounts is tables.Shared {
   fixed = ["added_by"]
 }
 
-pub fn accounts_for_staff(_: Staff) -> sql.Writable<Accounts, sql.Everyone> { Accounts.rows() }
+pub fn accounts_for_staff(_: HeldStaff) -> sql.Writable<Accounts, sql.Everyone> { Accounts.rows() }
 
 // All that anyone but the staff may learn of an account.
 pub data NamedAccount is Json, Row { id: Int, name: Name }
@@ -129,7 +178,7 @@ pub Shots is row_ids.Table {
 }
 
 pub fn shots() -> sql.Rows<Shots> { Shots.rows().read_only() }
-pub fn shots_to_change(_: Animator) -> sql.Writable<Shots, sql.Everyone> { Shots.rows() }
+pub fn shots_to_change(_: HeldAnimator) -> sql.Writable<Shots, sql.Everyone> { Shots.rows() }
 
 pub type Revisions {}
 Revisions is tables.Shared { name = "revision" }
@@ -138,7 +187,9 @@ pub fn revisions(shot_id: Int) -> sql.Rows<Revisions> {
   Revisions.rows().where("shot_id = {shot_id}").read_only()
 }
 
-pub fn revisions_to_add(_: Animator) -> sql.Writable<Revisions, sql.Everyone> { Revisions.rows() }
+pub fn revisions_to_add(_: HeldAnimator) -> sql.Writable<Revisions, sql.Everyone> {
+  Revisions.rows()
+}
 
 pub type Attachments {}
 Attachments is tables.Shared { name = "attachment" }
@@ -147,6 +198,9 @@ pub fn attachments(shot_id: Int) -> sql.Rows<Attachments> {
   Attachments.rows().where("shot_id = {shot_id}").read_only()
 }
 
-pub fn attachments_to_change(_: Animator, shot_id: Int) -> sql.Writable<Attachments, sql.Everyone> {
+pub fn attachments_to_change(
+  _: HeldAnimator,
+  shot_id: Int,
+) -> sql.Writable<Attachments, sql.Everyone> {
   Attachments.rows().restrict_to("shot_id = {shot_id}")
 }

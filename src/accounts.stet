@@ -16,8 +16,9 @@ pub fn add_routes(edit router: http.Router<Bearer>) {
   router.query("GET /accounts/:id", show_account)
   router.change("POST /accounts", add_account)
 
-  // A token is never stored, so a retry can't be sent the same one. It gets a new one.
-  router.change("POST /accounts/:id/token", replace_token, key: :ignored)
+  // This isn't a `change`, which would be serializable. It has no use for an idempotency key: a
+  // token is never stored, so a retry can't be sent the same one, and gets a new one.
+  router.write("POST /accounts/:id/token", replace_token)
 }
 
 fn list_accounts(staff: Staff, edit tx: Tx, paging: owned.Wanted<100>) -> Page<ListedAccount> {
@@ -32,14 +33,15 @@ data NewAccount is Json { name: Name, role: Role }
 data Added is Json, Row { id: Int }
 
 fn add_account(staff: Staff, edit tx: Tx, new: NewAccount) -> Created<Added> {
+  held = access.hold_token(edit tx, staff)
   Created(row.required(tx.execute_one<Added>("""
-    insert into {access.accounts_for_staff(staff)} (name, role, added_by)
+    insert into {access.accounts_for_staff(held)} (name, role, added_by)
     values ({new.name}, {new.role}, {staff.account_id}) returning id
     """)))
 }
 
 // The account's last token stops working. `must_change` fails with 404 if no row matches.
-fn replace_token(staff: Staff, edit tx: Tx, id: Int) -> http.Response {
+fn replace_token(staff: Staff, id: Int) -> http.Response {
   if id == access.admin_id {
     fail error.conflict(
       "To replace the admin's token, change ADMIN_TOKEN and restart.",
@@ -48,11 +50,14 @@ fn replace_token(staff: Staff, edit tx: Tx, id: Int) -> http.Response {
   }
 
   token = auth.new_token()
-  tx.must_change("""
-    update {access.accounts_for_staff(staff)}
-    set token_hash = {token.hash}, issued_hash = {token.hash}, issued_by = {staff.account_id}
-    where id = {id}
-    """)
+  db.read_committed(tx => {
+    held = access.lock_account(edit tx, staff, id)
+    tx.must_change("""
+      update {access.accounts_for_staff(held)}
+      set token_hash = {token.hash}, issued_hash = {token.hash}, issued_by = {staff.account_id}
+      where id = {id}
+      """)
+  })
 
   http.json_with_token(201, "token", token)
 }

@@ -1,21 +1,25 @@
 // Adds to a shot's history. No other module may write a revision or an attachment.
-import error
 import json { AsText }
 import server/db { Tx }
-import ./access { Animator }
+import ./access { Animator, HeldAnimator }
 import ./changes { Change }
 import ./frames { Frames }
 import ./names { Name }
 import ./rigs { Attachment }
-import ./shots { Shot }
+import ./shots
 
 // A locked shot's attachments. Only one change can be saved from them, since a second would take
 // the same revision number, and the database would refuse it.
-pub check Locked { pub shot_id: Int, pub next_revision: Int, pub attachments: List<Attachment> }
+pub check Locked {
+  held: HeldAnimator,
+  pub shot_id: Int,
+  pub next_revision: Int,
+  pub attachments: List<Attachment>,
+}
 
 pub fn lock(edit tx: Tx, animator: Animator, shot_id: Int) -> Locked {
-  next_revision = lock_next_revision(edit tx, animator, shot_id)
-  Locked { shot_id, next_revision, attachments: shots.current_attachments(edit tx, shot_id) }
+  (held, next_revision) = lock_next_revision(edit tx, animator, shot_id)
+  Locked { held, shot_id, next_revision, attachments: shots.current_attachments(edit tx, shot_id) }
 }
 
 // Every route that calls this has to prove these rules, including one that's added later.
@@ -27,10 +31,10 @@ pub fn save(edit tx: Tx, animator: Animator, shot: Locked, change: Change) {
   }
 
   (shot_id, revision) = (shot.shot_id, shot.next_revision)
-  record(edit tx, animator, shot_id, revision, change)
+  record(edit tx, shot.held, shot_id, revision, change)
 
   // The old versions all go first, since the database looks for a double hold at each insert.
-  rows = access.attachments_to_change(animator, shot_id)
+  rows = access.attachments_to_change(shot.held, shot_id)
   for link in change.removed {
     tx.must_change("update {rows} set until = {revision} where id = {link.id} and until is null")
   }
@@ -52,22 +56,19 @@ pub fn save_movement(
   object: Name,
   ranges: [Frames],
 ) -> Int {
-  number = lock_next_revision(edit tx, animator, shot_id)
-  record(edit tx, animator, shot_id, number, Change {
-    cause: :moved,
-    revised: :one(object, ranges),
-  })
-
+  (held, number) = lock_next_revision(edit tx, animator, shot_id)
+  record(edit tx, held, shot_id, number, Change { cause: :moved, revised: :one(object, ranges) })
   number
 }
 
 // The shot's row stays locked until the commit, so revisions appear in order and with no gaps, and
 // a reader who asks for those after a number can't miss one.
-fn lock_next_revision(edit tx: Tx, animator: Animator, shot_id: Int) -> Int {
-  error.found(tx.find_for_update<Shot>(access.shots_to_change(animator), shot_id)).last_revision + 1
+fn lock_next_revision(edit tx: Tx, animator: Animator, shot_id: Int) -> (HeldAnimator, Int) {
+  (held, last_revision) = access.lock_shot(edit tx, animator, shot_id)
+  (held, last_revision + 1)
 }
 
-fn record(edit tx: Tx, animator: Animator, shot_id: Int, number: Int, change: Change) {
+fn record(edit tx: Tx, animator: HeldAnimator, shot_id: Int, number: Int, change: Change) {
   tx.must_change(
     "update {access.shots_to_change(animator)} set last_revision = {number} where id = {shot_id}"
   )

@@ -1048,6 +1048,14 @@ test "`writes` has every route that writes" {
   })
 }
 
+fn saved_rows() -> List<List<Text?>> {
+  test_db.rows("""
+    select account::text from account union all select shot::text from shot
+    union all select revision::text from revision union all select attachment::text from attachment
+    order by 1
+    """)
+}
+
 // A write to any row but account 2 then waits as it commits, for whoever holds advisory lock 1.
 const stall_commits: Sql = """
   create function stall() returns trigger language plpgsql as $$ begin
@@ -1073,11 +1081,11 @@ test "on every route, what's read after a token's ending has all that the token 
       () => write.send(sam),
       () => {
         end_token(2)
-        test_db.read_rows()
+        saved_rows()
       },
     )
 
-    expect test_db.read_rows() == when_ended
+    expect saved_rows() == when_ended
     expect reply.status() is 200 | 201 | 204 or reply.text_at("code") == "already_done"
   })
 }
@@ -1096,14 +1104,14 @@ test "whatever a change that's waiting for its shot would have got, an ended tok
       () => scene.call(:ann, request),
       () => {
         end_token(2)
-        test_db.read_rows()
+        saved_rows()
       },
     )
 
     // A dry run doesn't wait for its shot, and nor does a request that can't be read.
     is_dry = request is :edited(wanted) and wanted.dry_run
     expect (reply.status() == 401) == not (is_dry or expected.answer(:ann, request) == :bad_form)
-    expect test_db.read_rows() == when_ended
+    expect saved_rows() == when_ended
   })
 }
 
