@@ -1,0 +1,146 @@
+#!/usr/bin/env python3
+"""Ends tokens that are in use, on two real copies of the server."""
+import contextlib
+import http.client
+import itertools
+import json
+import os
+import random
+import sys
+import threading
+import time
+from concurrent.futures import ThreadPoolExecutor
+
+sys.dont_write_bytecode = True
+from real_servers import PORTS, TOKEN, add_shot, call, expect, link, publish_in_edits, two_servers
+
+TRIES = int(os.environ.get("TRIES", 2))
+
+
+def send(method, path, body=None, token=TOKEN):
+    """Returns the status, and the body unread, since parsing a long one holds up the other threads."""
+    with contextlib.closing(http.client.HTTPConnection("127.0.0.1", PORTS[0], timeout=60)) as connection:
+        connection.request(method, path, body and json.dumps(body), {"authorization": f"Bearer {token}"})
+        reply = connection.getresponse()
+        return reply.status, reply.read()
+
+
+def add_account(role):
+    return expect(201, "POST", "/accounts", {"name": role, "role": role})["id"]
+
+
+def new_token(account, copy=0, by=TOKEN):
+    """This ends the account's last one."""
+    status, reply = call("POST", f"/accounts/{account}/token", copy=copy, token=by)
+    assert status == 201, reply
+    return reply["token"]
+
+
+def read_list(path):
+    """It's read from the second copy, which isn't kept busy."""
+    items, after = [], ""
+    while after is not None:
+        page = call("GET", f"{path}?after={after}", copy=1)[1]
+        items += page["items"]
+        after = page.get("next")
+    return items
+
+
+def add_large_shot():
+    shot = add_shot("large")
+    publish_in_edits(shot, [link(f"c{i + 1}", f"c{i}", 1, 1000) for i in range(499)])
+    publish_in_edits(shot, [link("c0", "crane", 2 * i, 2 * i) for i in range(1, 501)])
+    return shot
+
+
+@contextlib.contextmanager
+def busy(large_shot, connections=8):
+    is_over = threading.Event()
+
+    def keep_asking():
+        while not is_over.is_set():
+            assert send("GET", f"{large_shot}/drivers?object=c499&first=1&last=1000")[0] == 200
+
+    with ThreadPoolExecutor(connections) as pool:
+        work = [pool.submit(keep_asking) for _ in range(connections)]
+        try:
+            yield
+        finally:
+            is_over.set()
+    for each in work:
+        each.result()
+
+
+def dismiss(account, ender, requests, path):
+    """Ends a token while it sends these in turn. Returns how many were saved, and the list at `path`."""
+    token, statuses = new_token(account), []
+
+    def send_until_refused():
+        for target, body in requests:
+            statuses.append(call("POST", target, body, token=token)[0])
+            if statuses[-1] != 201:
+                return
+
+    with ThreadPoolExecutor(1) as pool:
+        sending = pool.submit(send_until_refused)
+        while not statuses and not sending.done():
+            time.sleep(0.001)
+        time.sleep(random.uniform(0, 0.05))
+        new_token(account, *ender)
+        when_ended = read_list(path)
+
+    sending.result()
+    assert read_list(path) == when_ended
+    assert set(statuses) <= {201, 401}, statuses
+    return statuses.count(201), when_ended
+
+
+def dismiss_busy_staff(large_shot):
+    """The admin does it on each copy, and so does another of the staff."""
+    colleague = new_token(add_account("staff"))
+    enders = [(0, TOKEN), (1, TOKEN), (0, colleague), (1, colleague)] * TRIES
+    leavers = [add_account("staff") for _ in enders]
+    for _ in range(500):
+        add_account("pipeline")
+    spares = [add_account("staff") for _ in range(60)]
+
+    with busy(large_shot):
+        for leaver, ender in zip(leavers, enders):
+            saved, accounts = dismiss(leaver, ender, [(f"/accounts/{id}/token", None) for id in spares], "/accounts")
+            assert [each["id"] for each in accounts if each["token_issued_by"] == leaver] == spares[:saved]
+
+            more = itertools.repeat(("/accounts", {"name": "spare", "role": "staff"}))
+            saved, accounts = dismiss(leaver, ender, more, "/accounts")
+            assert sum(each["added_by"] == leaver for each in accounts) == saved
+
+            more = (("/shots", {"name": f"by {leaver}: {i}"}) for i in itertools.count())
+            saved, shots = dismiss(leaver, ender, more, "/shots")
+            assert sum(each["name"].startswith(f"by {leaver}:") for each in shots) == saved
+
+
+def end_a_token_that_waits_for_a_shot(large_shot, publishes=10):
+    """The publishes take turns, and each takes a while to find its circles."""
+    account = add_account("animator")
+    token = new_token(account)
+
+    def publish(_):
+        status, reply = send("POST", f"{large_shot}/attachments", link("crane", "c499", 1, 1000), token)
+        assert status == 401 or (status == 409 and b'"code":"circle"' in reply), (status, reply[:300])
+        return status, time.monotonic()
+
+    with ThreadPoolExecutor(publishes) as pool:
+        replies = pool.map(publish, range(publishes))
+        time.sleep(0.03)
+        new_token(account)
+        ended = time.monotonic()
+
+    # One was being worked out while the token stood, and the last two may still be on their way.
+    late = [at - ended for status, at in replies if status == 409 and at > ended]
+    assert len(late) <= 3, late
+
+
+with two_servers():
+    large = add_large_shot()
+    for _ in range(TRIES):
+        end_a_token_that_waits_for_a_shot(large)
+    dismiss_busy_staff(large)
