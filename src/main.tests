@@ -1090,6 +1090,33 @@ test "on every route, what's read after a token's ending has all that the token 
   })
 }
 
+// Ends account 2's token while a write of theirs is under way, and then sends a `later` request.
+// Returns the statuses of the ending and of that request.
+fn overtake_ending(leaver: TestClient, ender: TestClient, later: fn() -> Reply) -> (Int, Int) {
+  shot = add_shot("under way")
+  (_, statuses) = held_up_by(
+    "select pg_advisory_xact_lock(1)",
+    () => revise(leaver, shot, "cup", [Frames(1, 9)]),
+    () => tasks.all(
+      () => ender.post("/accounts/2/token", "").status(),
+      () => {
+        wait(500ms)
+        later().status()
+      },
+    ),
+  )
+
+  statuses
+}
+
+test "an edit that's sent after its token's ending doesn't get ahead of it" {
+  test_db.run(main, database.Migrations.steps, inserts: [stall_commits], () => {
+    (ann, shot) = (add_account("ann"), add_shot())
+    expect overtake_ending(ann, admin(), () => Edit { publish: beads(0, 1) }.send(ann, shot))
+      == (201, 401)
+  })
+}
+
 test "whatever a change that's waiting for its shot would have got, an ended token's gets 401" (
   wishes: Wishes,
   action: Action,

@@ -12,7 +12,7 @@ import time
 from concurrent.futures import ThreadPoolExecutor
 
 sys.dont_write_bytecode = True
-from real_servers import PORTS, TOKEN, add_shot, call, expect, link, publish_in_edits, two_servers
+from real_servers import PORTS, TOKEN, add_shot, call, expect, frames, link, publish_in_edits, two_servers
 
 TRIES = int(os.environ.get("TRIES", 2))
 
@@ -139,7 +139,55 @@ def end_a_token_that_waits_for_a_shot(large_shot, publishes=10):
     assert len(late) <= 3, late
 
 
+def add_shots_to_retime(token, count=128):
+    """Returns each one's path for edits. Its attachments are 1 to 100."""
+    def add(i):
+        path = f"{add_shot(f'retimed {i}')}/edits"
+        assert send("POST", path, {"publish": [link(f"bead {n}", "string", 1, 1) for n in range(100)]}, token)[0] == 201
+        return path
+
+    with ThreadPoolExecutor(4) as pool:
+        return list(pool.map(add, range(count)))
+
+
+LAST_FRAMES = itertools.count(2)
+
+
+def end_a_token_that_keeps_editing(account, paths, copy):
+    """Each connection may save the edit that it had sent, and one that overtakes the ending."""
+    token, saved = new_token(account), [0] * len(paths)
+
+    def revisions():
+        return sum(shot["last_revision"] for shot in read_list("/shots"))
+
+    def edit_until_refused(i):
+        for _ in range(20):
+            wanted = frames(1, next(LAST_FRAMES))
+            status, _ = send("POST", paths[i], {"retime": [{"id": n + 1, "frames": wanted} for n in range(100)]}, token)
+            if status != 201:
+                return status
+            saved[i] += 1
+
+    before = revisions()
+    with ThreadPoolExecutor(len(paths)) as pool:
+        statuses = pool.map(edit_until_refused, range(len(paths)))
+        time.sleep(1)
+        answered, began = sum(saved), time.monotonic()
+        new_token(account, copy)
+        took, when_ended = time.monotonic() - began, revisions()
+
+    print(f"{took:.2f} s: an ending, with {sum(saved) - answered} more edits saved")
+    assert set(statuses) == {401}
+    assert sum(saved) - answered <= 2 * len(paths)
+    assert before + sum(saved) == when_ended == revisions()
+
+
 with two_servers():
+    animator = add_account("animator")
+    retimed = add_shots_to_retime(new_token(animator))
+    for turn in range(2 * TRIES):
+        end_a_token_that_keeps_editing(animator, retimed, copy=turn % 2)
+
     large = add_large_shot()
     for _ in range(TRIES):
         end_a_token_that_waits_for_a_shot(large)
