@@ -1034,11 +1034,11 @@ const writes: List<Write> = [
 fn Write.path(self) -> Text { @pattern.replace(":shot_id", "1").replace(":id", "3") }
 fn Write.send(self, client: TestClient) -> Reply { client.call(@method, @path(), @body) }
 
-// Returns account 2, who is on the staff. There's also an account 3, and an attachment 3 of theirs.
-fn set_up_for_writes() -> TestClient {
-  sam = add_account("sam", :staff)
-  _ = Edit { publish: beads(0, 3) }.send(add_account("ann"), add_shot())
-  sam
+// Returns accounts 2 and 3, who are on the staff. The second is the author of attachment 3.
+fn set_up_for_writes() -> (TestClient, TestClient) {
+  (sam, sue) = (add_account("sam", :staff), add_account("sue", :staff))
+  _ = Edit { publish: beads(0, 3) }.send(sue, add_shot())
+  (sam, sue)
 }
 
 test "`writes` has every route that writes" {
@@ -1075,7 +1075,7 @@ const stall_commits: Sql = """
 test "on every route, what's read after a token's ending has all that the token will ever save" {
   write = each(writes)
   test_db.run(main, database.Migrations.steps, inserts: [stall_commits], () => {
-    sam = set_up_for_writes()
+    (sam, _) = set_up_for_writes()
     (reply, when_ended) = held_up_by(
       "select pg_advisory_xact_lock(1)",
       () => write.send(sam),
@@ -1114,6 +1114,37 @@ test "an edit that's sent after its token's ending doesn't get ahead of it" {
     (ann, shot) = (add_account("ann"), add_shot())
     expect overtake_ending(ann, admin(), () => Edit { publish: beads(0, 1) }.send(ann, shot))
       == (201, 401)
+  })
+}
+
+// Among these, sam tries to end the token of sue, who is ending his, and to replace his own.
+test "on every route, a request that's sent after its token's ending gets 401" {
+  write = each(writes + [write_to("POST", "/accounts/2/token")])
+  test_db.run(main, database.Migrations.steps, inserts: [stall_commits], () => {
+    (sam, sue) = set_up_for_writes()
+    expect overtake_ending(sam, each(admin(), sue), () => write.send(sam)) == (201, 401)
+  })
+}
+
+test "an ending doesn't wait for anyone else's change to a shot, even of the account's own work" {
+  write = each(
+    writes.filter(each => each.pattern.starts_with("/shots"))
+      + [write_to("POST", "/shots/1/edits", `{"retime":[{"id":3,"frames":{"first":1,"last":5}}]}`)]
+  )
+
+  test_db.run(main, database.Migrations.steps, inserts: [stall_commits], () => {
+    _ = Edit { publish: beads(0, 3) }.send(add_account("ann"), add_shot())
+    sam = add_account("sam", :staff)
+    (reply, when_ended) = held_up_by(
+      "select pg_advisory_xact_lock(1)",
+      () => write.send(sam),
+      () => {
+        end_token(2)
+        saved_rows()
+      },
+    )
+
+    expect reply.status() is 200 | 201 | 204 and saved_rows() != when_ended
   })
 }
 
