@@ -19,6 +19,7 @@ None.
 13. A merged plan has all the work of the plans that it covers, none of it twice, and nothing else.
 14. A pipeline that always passes `through` back misses no revision, even while animators are saving.
 15. Whatever I read after a token's ending has been answered already has everything that the token will ever save.
+16. Nobody can put off the ending of their token by sending more requests.
 
 ## Other rules
 - An object follows at most one thing on a frame. There's no blending.
@@ -31,6 +32,7 @@ None.
 - Names are compared exactly, so "Cup" isn't "cup". They have 1 to 200 bytes, with no ASCII control characters and no space at either end.
 - An edit's body may be up to 512 KiB, which fits 100 items however their names are escaped. Any other may be up to 64 KiB.
 - An attachment is accepted or refused whole. If it overlaps another of the same child's, even to the same parent, it's refused as `already_attached`, and circles aren't looked for.
+- An ending waits for its token's writes that are under way, but not for one that's waiting for its shot. Those that come after it wait for it, and then get 401.
 - A request that's still waiting for its shot when its token's ending is answered gets 401, whatever it would otherwise have got.
 - If my token is ended just after a movement of mine is saved, I get 409 `already_done` in place of its plan.
 - A plan uses the attachments as its revision left them. Unless that's an edit, it begins with the revised object itself.

@@ -123,5 +123,12 @@ pub Migrations is db.Schema {
             and (cause = 'edited') = (ranges is null))
         """,
     ).block_rollback(),
+
+    // When the staff retimed an attachment, this locked its author's row, which held off the ending
+    // of the author's token. A revision's key only locks its caller's, whose token is held anyway.
+    db.step(
+      "let_attachments_leave_accounts_unlocked",
+      "alter table attachment drop constraint attachment_author_id_fkey",
+    ).ignorable(),
   ]
 }
