@@ -1173,6 +1173,46 @@ test "whatever a change that's waiting for its shot would have got, an ended tok
   })
 }
 
+// ## Flags that a route doesn't read
+
+// Ann's cup is attachment 1, and Bob's hat is 2. Returns Ann, who is account 2, and the shot.
+fn set_up_cup_and_hat() -> (TestClient, Text) {
+  (ann, shot) = (add_account("ann"), add_shot())
+  _ = publish(ann, shot, "cup", "hand", Frames(1, 9))
+  _ = publish(add_account("bob"), shot, "hat", "head", Frames(1, 9))
+  (ann, shot)
+}
+
+test "a try-out that's asked for in the wrong place is refused, and isn't saved" {
+  with_server(() => {
+    (ann, shot) = set_up_cup_and_hat()
+    keyed = ann.with_header("idempotency-key", "a")
+    shorter = `{"retime":[{"id":1,"frames":{"first":1,"last":5}}]}`
+    spoon = `{"child":"spoon","parent":"cup","frames":{"first":1,"last":9}}`
+    requests: List<(TestClient, Text, Text, Text)> = [
+      (keyed, "POST", "{shot}/edits?dry_run=true", shorter),
+      (ann, "DELETE", "{shot}/attachments/1?dry_run=true", ""),
+      (ann, "DELETE", "{shot}/attachments/1", `{"dry_run":true}`),
+      (ann, "POST", "{shot}/attachments?x=1", spoon),
+      (ann, "PUT", "{shot}/attachments/1/frames?x=1", `{"first":1,"last":5}`),
+      (ann, "POST", "{shot}/revisions?x=1", `{"object":"cup","ranges":[{"first":1,"last":9}]}`),
+      (ann, "POST", "/shots?x=1", `{"name":"stairs"}`),
+      (admin(), "POST", "/accounts?x=1", `{"name":"cy","role":"animator"}`),
+      (admin(), "POST", "/accounts/2/token?x=1", ""),
+      (admin(), "POST", "/accounts/2/token", `{"dry_run":true}`),
+    ]
+
+    for (client, method, target, body) in requests {
+      expect client.call(method, target, body).status() == 400
+      expect anonymous().call(method, target, body).status() == 401
+    }
+
+    expect last_revision(shot) == 2 and ann.get("{shot}/plan?x=1").status() == 200
+    saved = keyed.post("{shot}/edits", shorter)
+    expect saved.status() == 201 and saved.int_at("revision") == 3
+  })
+}
+
 // ## The whole server against the model
 
 // A real shot, and a client for each Person.
