@@ -1213,6 +1213,56 @@ test "a try-out that's asked for in the wrong place is refused, and isn't saved"
   })
 }
 
+// Sends the write with something extra, both before and after it's saved under the same key.
+fn Write.expect_refused(self, target: Str, body: Str, why: Str) {
+  keyed = set_up_for_writes().0.with_header("idempotency-key", "a")
+  for is_saved in [false, true] {
+    if is_saved { expect @send(keyed).status() is 200 | 201 | 204 }
+    before = saved_rows()
+    refused = keyed.call(@method, target, body)
+    expect refused.status() == 400 and refused.text_at("error").contains(why)
+    expect anonymous().call(@method, target, body).status() == 401
+    expect saved_rows() == before
+  }
+}
+
+test "no route that writes takes a query" {
+  write = each(writes)
+  query = each("dry_run=true", "dry_run", "x=", "=1", "%zz&a=1&a=2")
+  with_server(() => write.expect_refused("{write.path()}?{query}", write.body, "query"))
+}
+
+test "a route that needs no body only takes an empty one, or an empty object" {
+  write = each(writes.filter(each => each.body.is_empty()))
+  body = each(`{"dry_run":true}`, `{"x":null}`, "dry_run=true", "null", "[]", " ", `{}{}`)
+  with_server(() => write.expect_refused(write.path(), body, "body"))
+}
+
+test "an empty object is as good as no body, and an empty query is as good as none" {
+  write = each(writes.filter(each => each.body.is_empty()))
+  (query, body) = each(("", `{}`), ("", "\{ }\n"), ("?", ""))
+  with_server(() => {
+    expect set_up_for_writes().0.call(write.method, write.path() + query, body).status() is 201
+      | 204
+  })
+}
+
+test "no route saves a request that has `dry_run` in any object of its body" {
+  write = each(writes.filter(each => not each.body.is_empty()))
+  with_server(() => {
+    (sam, _) = set_up_for_writes()
+    before = saved_rows()
+    for at, byte in write.body.bytes {
+      if byte != '{' { continue }
+      body = write.body[..=at] + `"dry_run":true,` + write.body[at + 1..]
+      is_tried = at == 0 and write.pattern.ends_with("/edits")
+      expect sam.call(write.method, write.path(), body).status() == if is_tried { 200 } else { 400 }
+    }
+
+    expect saved_rows() == before
+  })
+}
+
 // ## The whole server against the model
 
 // A real shot, and a client for each Person.
