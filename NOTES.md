@@ -20,6 +20,7 @@ None.
 14. A pipeline that always passes `through` back misses no revision, even while animators are saving.
 15. Whatever I read after a token's ending has been answered already has everything that the token will ever save.
 16. Nobody can put off the ending of their token by sending more requests.
+17. A request that asks for a dry run, in its body or its query, never saves anything.
 
 ## Other rules
 - An object follows at most one thing on a frame. There's no blending.
@@ -41,6 +42,7 @@ None.
 - A refusal makes no revision, and nor does retiming attachments to the frames that they have. Any other edit makes one, even if no object's parent differs.
 - An edit's reply lists each attachment that it was asked to retime, even one whose frames stay the same.
 - A dry run saves nothing, not even its `Idempotency-Key`. It's worked out afresh each time, and the real edit may use the same key. A key that a saved request has used is refused as `key_reused`.
+- A write with a query gets 400, and so does a withdrawal or a request for a token whose body is neither empty nor `{}`. A bare `?` is no query, and `{ }` counts as `{}`. A missing token's 401 and a low role's 403 come before either, and `key_reused` comes before any bad body's 400.
 - A new attachment's id is the greater of its revision's number and one more than the highest id that its shot has ever had, so no id is used twice. It keeps its id and its author when it's retimed.
 - A shot holds up to 1,000 attachments at a time. An edit is never refused for the length of its plan, which may be longer than any other. A server that's short of memory may refuse some of the longest plans.
 - A revised movement has 1 to 100 ranges, in any order.

@@ -13,6 +13,7 @@ import server/row_ids { Id }
 import server/tables
 import server/verbs
 import ./names { Name }
+import ./unread
 
 // ## Callers
 
@@ -58,14 +59,17 @@ pub type Animator = Admitted<1>
 pub type Staff = Admitted<2>
 expect Role.all == [:pipeline, :animator, :staff]
 
+pub data Sent { request: http.Request }
+
 pub Admitted<least> is verbs.Caller<Bearer> {
   role = least
   checks = ["token"]
 
   // `sign_in` ran when the headers arrived, and a client can hold the body back. So the token is
   // looked up again in the request's own transaction.
-  fn admit(take by: http.SignedIn<Bearer>, _given: (), edit tx: Tx) -> Admitted<least> {
+  fn admit(take by: http.SignedIn<Bearer>, given: Sent, edit tx: Tx) -> Admitted<least> {
     check_token(edit tx, by.id.token_hash)
+    unread.check_query(given.request)
     Admitted { account_id: by.id.account_id, rank: by.role, token_hash: by.id.token_hash }
   }
 }

@@ -10,6 +10,7 @@ import server/row
 import server/verbs { Verbs }
 import ./access { Bearer, ListedAccount, NamedAccount, Reader, Role, Staff }
 import ./names { Name }
+import ./unread
 
 pub fn add_routes(edit router: http.Router<Bearer>) {
   router.query("GET /accounts", list_accounts)
@@ -41,7 +42,8 @@ fn add_account(staff: Staff, edit tx: Tx, new: NewAccount) -> Created<Added> {
 }
 
 // The account's last token stops working. `must_change` fails with 404 if no row matches.
-fn replace_token(staff: Staff, id: Int) -> http.Response {
+fn replace_token(staff: Staff, id: Int, body: http.Body) -> http.Response {
+  unread.check_body(body)
   if id == access.admin_id {
     fail error.conflict(
       "To replace the admin's token, change ADMIN_TOKEN and restart.",

@@ -11,6 +11,7 @@ import ./history { Locked }
 import ./names { Name }
 import ./rigs { Attachment }
 import ./shots
+import ./unread
 
 pub fn add_routes(edit router: http.Router<Bearer>) {
   router.query("GET /shots/:shot_id/attachments", list_attachments)
@@ -54,7 +55,8 @@ fn retime(animator: Animator, edit tx: Tx, shot_id: Int, id: Int, frames: Frames
   Attachment { ..link, frames }
 }
 
-fn withdraw(animator: Animator, edit tx: Tx, shot_id: Int, id: Int) {
+fn withdraw(animator: Animator, edit tx: Tx, shot_id: Int, id: Int, body: http.Body) {
+  unread.check_body(body)
   shot = history.lock(edit tx, animator, shot_id)
   link = find_to_change(animator, shot, id)
   history.save(edit tx, animator, shot, changes.withdraw(shot.attachments, link))

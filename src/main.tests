@@ -906,6 +906,7 @@ fn set_up_crew(name: Str) -> Customer {
   _ = revise(animator, shot, "hand", [Frames(1, 9)])
   _ = Edit { publish: beads(0, 3) }.send(animator, shot)
   _ = Edit { retime: [shift(4, 1, 5), shift(5, 1, 5)], withdraw: [6] }.send(animator, shot)
+  _ = animator.delete("{shot}/attachments/5")
   _ = animator.get("{shot}/drivers?object=cup&first=1&last=9")
   Customer {
     people: [animator, pipeline],
@@ -1213,29 +1214,43 @@ test "a try-out that's asked for in the wrong place is refused, and isn't saved"
   })
 }
 
-// Sends the write with something extra, both before and after it's saved under the same key.
-fn Write.expect_refused(self, target: Str, body: Str, why: Str) {
+// Sends the write with something extra, and then as it should be, under the same key. Returns the
+// reply to the first when it's sent once more.
+fn Write.expect_refused(self, target: Str, body: Str, why: Str) -> Reply {
   keyed = set_up_for_writes().0.with_header("idempotency-key", "a")
-  for is_saved in [false, true] {
-    if is_saved { expect @send(keyed).status() is 200 | 201 | 204 }
-    before = saved_rows()
-    refused = keyed.call(@method, target, body)
-    expect refused.status() == 400 and refused.text_at("error").contains(why)
-    expect anonymous().call(@method, target, body).status() == 401
-    expect saved_rows() == before
-  }
+  before = saved_rows()
+  refused = keyed.call(@method, target, body)
+  expect refused.status() == 400 and refused.text_at("error").contains(why)
+  expect anonymous().call(@method, target, body).status() == 401
+  expect saved_rows() == before
+
+  expect @send(keyed).status() is 200 | 201 | 204
+  after = saved_rows()
+  again = keyed.call(@method, target, body)
+  expect after != before and saved_rows() == after
+  again
 }
 
 test "no route that writes takes a query" {
   write = each(writes)
   query = each("dry_run=true", "dry_run", "x=", "=1", "%zz&a=1&a=2")
-  with_server(() => write.expect_refused("{write.path()}?{query}", write.body, "query"))
+  with_server(() => {
+    expect write.expect_refused("{write.path()}?{query}", write.body, "query").status() == 400
+  })
 }
 
 test "a route that needs no body only takes an empty one, or an empty object" {
   write = each(writes.filter(each => each.body.is_empty()))
   body = each(`{"dry_run":true}`, `{"x":null}`, "dry_run=true", "null", "[]", " ", `{}{}`)
-  with_server(() => write.expect_refused(write.path(), body, "body"))
+  with_server(() => {
+    // A used key is refused before a body is read, and a request for a token has no use for one.
+    again = write.expect_refused(write.path(), body, "body")
+    expect if write.method == "DELETE" {
+      again.text_at("code") == "key_reused"
+    } else {
+      again.status() == 400
+    }
+  })
 }
 
 test "an empty object is as good as no body, and an empty query is as good as none" {
