@@ -759,6 +759,41 @@ test "an edit's form is judged before its shot and its ids" {
   })
 }
 
+// Ann's cup is attachment 1, and Bob's hat is 2. Returns Ann, who is account 2, and the shot.
+fn set_up_cup_and_hat() -> (TestClient, Text) {
+  (ann, shot) = (add_account("ann"), add_shot())
+  _ = publish(ann, shot, "cup", "hand", Frames(1, 9))
+  _ = publish(add_account("bob"), shot, "hat", "head", Frames(1, 9))
+  (ann, shot)
+}
+
+test "an edit that's refused for its ids says which, and no other refusal has that field" {
+  dry_run = each(false, true)
+  with_server(() => {
+    (ann, shot) = set_up_cup_and_hat()
+    unknown = Edit { retime: [shift(77, 1, 5)], withdraw: [55, 2, 1], dry_run }.send(ann, shot)
+    expect unknown.status() == 404
+    expect unknown.body == `{"error":"it wasn't found","attachment_ids":[55,77]}`
+
+    both = Edit { withdraw: [2, 1], dry_run }
+    for (client, ids) in [(ann, "[2]"), (add_account("cy"), "[1,2]")] {
+      refused = both.send(client, shot)
+      expect refused.status() == 403 and refused.json_at("attachment_ids") == ids
+      expect refused.text_at("error") == "Only its author or the staff may change an attachment."
+    }
+
+    others = [
+      both.send(ann, "/shots/99"),
+      both.send(add_account("pat", :pipeline), shot),
+      ann.delete("{shot}/attachments/77"),
+      ann.delete("{shot}/attachments/2"),
+    ]
+
+    expect others.map(reply => reply.status()) == [404, 403, 404, 403]
+    expect not others.any(reply => reply.contains("attachment_ids"))
+  })
+}
+
 test "a dry run doesn't use up its idempotency key, and is worked out afresh each time" {
   with_server(() => {
     (keyed, shot) = (add_account("ann").with_header("idempotency-key", "a"), add_shot())
@@ -1175,14 +1210,6 @@ test "whatever a change that's waiting for its shot would have got, an ended tok
 }
 
 // ## Flags that a route doesn't read
-
-// Ann's cup is attachment 1, and Bob's hat is 2. Returns Ann, who is account 2, and the shot.
-fn set_up_cup_and_hat() -> (TestClient, Text) {
-  (ann, shot) = (add_account("ann"), add_shot())
-  _ = publish(ann, shot, "cup", "hand", Frames(1, 9))
-  _ = publish(add_account("bob"), shot, "hat", "head", Frames(1, 9))
-  (ann, shot)
-}
 
 test "a try-out that's asked for in the wrong place is refused, and isn't saved" {
   with_server(() => {
