@@ -1319,11 +1319,13 @@ fn decoded<T: Json + Owned>(reply: Reply, status: Int) -> T {
   json.decode<T>(reply.body)
 }
 
+data BadIds is Json { attachment_ids: List<Int>? }
+
 fn failure_in(reply: Reply) -> Answer? {
   match reply.status() {
     400 => :bad_form
-    403 => :forbidden
-    404 => :not_found
+    403 => :forbidden(decoded<BadIds>(reply, 403).attachment_ids)
+    404 => :not_found(decoded<BadIds>(reply, 404).attachment_ids)
     409 => :refused(decoded(reply, 409))
     else => none
   }
@@ -1419,6 +1421,27 @@ test "every answer in a history of edits agrees with the model" (wishes: Wishes,
     }
 
     scene.compare_everything(edit expected)
+  })
+}
+
+type NearId = Int where 0 <= it <= 8
+type GivenIds = List<(NearId, Bool)> where it.size <= 6
+
+// Each id is retimed or else withdrawn. Of them, 1 to 6 stand, and each person has two.
+test "an edit's 404 or 403 has just the model's ids" (who: Person, ids: GivenIds, dry_run: Bool) {
+  with_server(() => {
+    scene = set_scene()
+    var expected = ModelShot {}
+    for frame in 0..6 {
+      scene.compare(edit expected, Person.all[frame % 3], wish_for(:cup, :hand, frame, frame))
+    }
+
+    var wanted = Edit { dry_run }
+    for (id, is_retimed) in ids {
+      if is_retimed { wanted.retime.push(shift(id, id, id)) } else { wanted.withdraw.push(id) }
+    }
+
+    scene.compare(edit expected, who, :edited(wanted))
   })
 }
 

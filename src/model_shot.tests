@@ -65,8 +65,8 @@ pub type Answer =
   | tried(Tried)
   | refused(Report)
   | bad_form
-  | forbidden
-  | not_found
+  | forbidden(attachment_ids: List<Int>?)
+  | not_found(attachment_ids: List<Int>?)
   | listing(Listing)
   | timeline(Timeline)
   | on_frame(FrameView)
@@ -91,13 +91,13 @@ pub fn ModelShot.answer(edit self, who: Person, request: Request) -> Answer {
       @try_to_save(who, :attached, new)
     }
     :retime(id, frames) => {
-      link = copy @find(id) else return :not_found
-      if not who.may_change(link) { return :forbidden }
+      link = copy @find(id) else return :not_found(none)
+      if not who.may_change(link) { return :forbidden(none) }
       if frames == link.frames { return :saved(link) }
       @try_to_save(who, :retimed, Attachment { ..link, frames })
     }
     :withdraw(id) => {
-      if not who.may_change(@find(id) else return :not_found) { return :forbidden }
+      if not who.may_change(@find(id) else return :not_found(none)) { return :forbidden(none) }
       @change_to(who, :withdrawn, @links.filter(link => link.id != id))
       :withdrawn
     }
@@ -114,7 +114,7 @@ pub fn ModelShot.answer(edit self, who: Person, request: Request) -> Answer {
       items = @history.map(plan => plan.revision).filter(each => each.number > after)
       :feed(Feed { items, last_revision: revision })
     }
-    :plan(number) => :plan(@history.get(number - 1) else return :not_found)
+    :plan(number) => :plan(@history.get(number - 1) else return :not_found(none))
     :merged_plan(after, limit) => @answer_merged_plan(after, limit)
   }
 }
@@ -144,8 +144,10 @@ fn ModelShot.answer_edit(edit self, who: Person, wanted: Edit) -> Answer {
   named = wanted.retime.map(each => each.id) + wanted.withdraw
   if named.is_empty() and wanted.publish.is_empty() { return :bad_form }
   if named.any(id => named.count(other => other == id) > 1) { return :bad_form }
-  if named.any(id => @find(id) is none) { return :not_found }
-  if @links.any(link => named.has(link.id) and not who.may_change(link)) { return :forbidden }
+  unknown = named.filter(id => @find(id) is none)
+  if not unknown.is_empty() { return :not_found(unknown.sorted()) }
+  barred = @links.filter(link => named.has(link.id) and not who.may_change(link))
+  if not barred.is_empty() { return :forbidden(barred.map(link => link.id).sorted()) }
 
   var after = @links.filter(link => not wanted.withdraw.has(link.id))
   for edit link in after {
