@@ -64,7 +64,7 @@ fn withdraw(animator: Animator, edit tx: Tx, shot_id: Int, id: Int, body: http.B
 
 fn find_to_change(animator: Animator, shot: Locked, id: Int) -> Attachment {
   link = find(shot.attachments, id)
-  check_author(animator, link)
+  if not access.may_change_work_of(animator, link.author_id) { fail not_the_author() }
   link
 }
 
@@ -72,8 +72,6 @@ pub fn find(links: [Attachment], id: Int) -> Attachment {
   error.found(links.first_where(link => link.id == id))
 }
 
-pub fn check_author(animator: Animator, link: Attachment) {
-  if not access.may_change_work_of(animator, link.author_id) {
-    fail error.forbidden("Only its author or the staff may change an attachment.")
-  }
+pub fn not_the_author() -> error.Error {
+  error.forbidden("Only its author or the staff may change an attachment.")
 }

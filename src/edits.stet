@@ -1,4 +1,5 @@
 // The route that changes several attachments as one revision, or tries that out.
+import error
 import json { Json }
 import server/db { Tx }
 import server/http
@@ -10,6 +11,7 @@ import ./changes { Change }
 import ./frames { Frames }
 import ./history
 import ./plans { Stage }
+import ./refusals
 import ./rigs { Attachment }
 import ./shots
 
@@ -97,8 +99,15 @@ fn Edit.change(self, animator: Animator, links: [Attachment], first_id: Int) -> 
     }
   }
 
-  removed = ids_in(@retime, @withdraw).sorted().map(id => attachments.find(links, id))
-  for link in removed { attachments.check_author(animator, link) }
+  ids = ids_in(@retime, @withdraw).sorted()
+  unknown = ids.filter(id => not links.any(link => link.id == id))
+  if not unknown.is_empty() { fail refusals.with_ids(error.not_found(), unknown) }
+
+  removed = ids.map(id => attachments.find(links, id))
+  barred = removed.filter(link => not access.may_change_work_of(animator, link.author_id))
+  if not barred.is_empty() {
+    fail refusals.with_ids(attachments.not_the_author(), barred.map(link => link.id))
+  }
 
   var added = @retime.sorted_by(retiming => retiming.id).map(retiming => {
     Attachment { ..attachments.find(links, retiming.id), frames: retiming.frames }

@@ -36,10 +36,18 @@ pub fn to_error(rig: Rig, refusal: Refusal) -> error.Error {
   )
 }
 
+data IdsReport is Json { error: Text, attachment_ids: List<Int> }
+
+// The same failure, whose reply also says which ids it's about.
+pub fn with_ids(take failure: error.Error, take attachment_ids: List<Int>) -> error.Error {
+  report = IdsReport { error: failure.public_message(), attachment_ids }
+  error.with_attachment(failure, report_type, json.encode(report).into_bytes())
+}
+
 // Makes the response for every failure of the server's.
 pub fn render_error(request: http.Request, failure: error.Error) -> http.Response {
   (_, report) = failure.attachments().first_where(((kind, _)) => kind == report_type)
     else return http.json_errors(request, failure)
 
-  http.json(409, report.utf8() else panic("a report is JSON"))
+  http.json(failure.status, report.utf8() else panic("a report is JSON"))
 }
