@@ -33,8 +33,8 @@ None.
 - Names are compared exactly, so "Cup" isn't "cup". They have 1 to 200 bytes, with no ASCII control characters and no space at either end.
 - An edit's body may be up to 512 KiB, which fits 100 items however their names are escaped. Any other may be up to 64 KiB.
 - An attachment is accepted or refused whole. If it overlaps another of the same child's, even to the same parent, it's refused as `already_attached`, and circles aren't looked for.
-- An ending waits for its token's writes that are under way, but not for one that's waiting for its shot. Those that come after it wait for it, and then get 401.
-- A request that's still waiting for its shot when its token's ending is answered gets 401, whatever it would otherwise have got.
+- An ending doesn't wait for a request that's waiting for its shot. Someone on the staff whose token is being ended can't get in first by ending their ender's.
+- A request that's still waiting for its shot when its token's ending is answered gets 401, whatever it would otherwise have got. Only one that runs out of time before its turn gets a 5xx instead.
 - If my token is ended just after a movement of mine is saved, I get 409 `already_done` in place of its plan.
 - A plan uses the attachments as its revision left them. Unless that's an edit, it begins with the revised object itself.
 - A merged plan is put in order by the attachments as revision `through` left them, even if the shot has moved on since.
@@ -42,7 +42,7 @@ None.
 - A refusal makes no revision, and nor does retiming attachments to the frames that they have. Any other edit makes one, even if no object's parent differs.
 - An edit's reply lists each attachment that it was asked to retime, even one whose frames stay the same.
 - A dry run saves nothing, not even its `Idempotency-Key`. It's worked out afresh each time, and the real edit may use the same key. A key that a saved request has used is refused as `key_reused`.
-- A write with a query gets 400, and so does a withdrawal or a request for a token whose body is neither empty nor `{}`. A bare `?` is no query, and `{ }` counts as `{}`. A missing token's 401 and a low role's 403 come before either, and `key_reused` comes before any bad body's 400.
+- For a write, a bare `?` is no query, and `{ }` counts as `{}`. A missing token's 401 and a low role's 403 come before the 400 for a query or an unwanted body, and `key_reused` comes before any bad body's 400.
 - A new attachment's id is the greater of its revision's number and one more than the highest id that its shot has ever had, so no id is used twice. It keeps its id and its author when it's retimed.
 - A shot holds up to 1,000 attachments at a time. An edit is never refused for the length of its plan, which may be longer than any other. A server that's short of memory may refuse some of the longest plans.
 - A revised movement has 1 to 100 ranges, in any order.

@@ -67,7 +67,8 @@ fn main() {
   http_config.validate(host)
 
   // Transactions behave as if they ran one at a time, across all copies of the server. So what a
-  // handler has checked is still true when it commits.
+  // handler has checked is still true when it commits. That order needn't be the order of their
+  // answers, so a write also locks its caller's token (src/access.stet).
   var opened = db.open_from_settings(db.all_serializable())
   opened.migrate<database.Migrations>()
 
