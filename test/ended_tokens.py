@@ -161,7 +161,7 @@ def end_a_token_that_keeps_editing(account, paths, copy):
         return sum(shot["last_revision"] for shot in read_list("/shots"))
 
     def edit_until_refused(i):
-        for _ in range(20):
+        for _ in range(200):
             wanted = frames(1, next(LAST_FRAMES))
             status, _ = send("POST", paths[i], {"retime": [{"id": n + 1, "frames": wanted} for n in range(100)]}, token)
             if status != 201:
