@@ -34,6 +34,37 @@ with Keys, KeyChecks =
 
 fn with_server(scene: fn()) { test_db.run(main, database.Migrations.steps, scene) }
 
+// The same, on a database that these statements have prepared.
+fn with_prepared_server(statements: [Sql], scene: fn()) {
+  test_db.run(main, database.Migrations.steps, inserts: statements, scene)
+}
+
+// The server starts on an older build's rows, and upgrades them. That build had the migrations up
+// to the first whose SQL has `before` in it.
+fn with_upgraded_server(before: Str, inserts: [Sql], scene: fn()) {
+  steps = database.Migrations.steps
+  count = steps.find_where(step => step.statement().with_placeholders().contains(before))
+    else panic("a migration has that text")
+
+  test_db.run(main, steps[..count], inserts: inserts, scene)
+}
+
+// Runs a statement straight on the database, as another program would. With `undo_after`, it keeps
+// its locks for that long, and is then rolled back.
+fn run_directly(statement: sql.Statement, undo_after: Duration? = none) {
+  var own = test_db.of_scene()
+  own.idle_transaction_timeout = none
+  with db.Pool = db.new_pool(), db.Db = own {
+    db.transaction_no_retry(tx => {
+      _ = tx.execute_and_count(statement)
+      if undo_after is some(delay) {
+        wait(delay)
+        tx.rollback()
+      }
+    })
+  }
+}
+
 fn with_token(name: Str, token: Str) -> TestClient {
   as_user(name).with_header("authorization", "Bearer {token}")
 }
@@ -112,13 +143,12 @@ test "the admin isn't issued a token, since that wouldn't end ADMIN_TOKEN" {
 }
 
 test "an upgrade ends a token that was stored for the admin, and nobody else's" {
-  older = database.Migrations.steps[..10]
   inserts: [Sql] = [
     "update account set token_hash = sha256('stored for the admin')",
     "insert into account (name, role, token_hash) values ('ann', 'staff', sha256('stored for ann'))",
   ]
 
-  test_db.run(main, older, inserts: inserts, () => {
+  with_upgraded_server(before: "admin_has_no_stored_token", inserts: inserts, () => {
     expect with_token("old admin", "stored for the admin").get("/shots").status() == 401
     expect with_token("ann", "stored for ann").get("/shots").status() == 200
     expect admin().get("/shots").status() == 200
@@ -258,13 +288,12 @@ test "accounts are paged just as shots are" {
 }
 
 test "accounts and tokens from before the list still work, and name nobody" {
-  older = database.Migrations.steps[..11]
   inserts: [Sql] = [
     "insert into account (name, role, token_hash) values ('ann', 'animator', sha256('stored for ann'))",
     "insert into account (name, role) values ('bo', 'staff')",
   ]
 
-  test_db.run(main, older, inserts: inserts, () => {
+  with_upgraded_server(before: "add added_by", inserts: inserts, () => {
     expect with_token("ann", "stored for ann").get("/shots").status() == 200
     expect item_of(2)
       == `{"id":2,"name":"ann","role":"animator","added_by":null,"has_token":true,"token_issued_by":null}`
@@ -278,9 +307,7 @@ test "accounts and tokens from before the list still work, and name nobody" {
 test "a token from an older copy that's still running isn't put down to the last one's issuer" {
   with_server(() => {
     _ = add_account("ann")
-    with db.Pool = db.new_pool(), db.Db = test_db.of_scene() {
-      _ = db.execute("update account set token_hash = sha256('from an older copy') where id = 2")
-    }
+    run_directly("update account set token_hash = sha256('from an older copy') where id = 2")
 
     expect with_token("ann", "from an older copy").get("/shots").status() == 200
     expect item_of(2).ends_with(`"added_by":1,"has_token":true,"token_issued_by":null}`)
@@ -362,12 +389,10 @@ test "a new id is past all that its shot has had, and no less than its revision'
     (shot, other_shot) = (add_shot(), add_shot("stairs"))
     for object in ["cup", "hand"] { _ = revise(admin(), shot, object, [Frames(1, 9)]) }
     expect publish(admin(), shot, "cup", "hand", Frames(1, 9)).int_at("id") == 3
-    with db.Pool = db.new_pool(), db.Db = test_db.of_scene() {
-      _ = db.execute("""
-        insert into attachment (shot_id, id, since, child, parent, first_frame, last_frame, author_id)
-        values (1, 7, 3, 'hat', 'head', 1, 9, 1)
-        """)
-    }
+    run_directly("""
+      insert into attachment (shot_id, id, since, child, parent, first_frame, last_frame, author_id)
+      values (1, 7, 3, 'hat', 'head', 1, 9, 1)
+      """)
 
     expect admin().delete("{shot}/attachments/7").status() == 204
     expect publish(admin(), shot, "hat", "head", Frames(1, 9)).int_at("id") == 8
@@ -380,11 +405,9 @@ test "the database refuses a double hold, whoever writes it" {
     shot = add_shot()
     _ = publish(admin(), shot, "cup", "hand", Frames(1, 9))
     _ = publish(admin(), shot, "cup", "tray", Frames(10, 20))
-    with db.Pool = db.new_pool(), db.Db = test_db.of_scene() {
-      expect db.execute("update attachment set last_frame = 10 where id = 1") fails error.Error {
-        status: 409,
-        ..,
-      }
+    expect run_directly("update attachment set last_frame = 10 where id = 1") fails error.Error {
+      status: 409,
+      ..,
     }
   })
 }
@@ -395,12 +418,10 @@ test "a circle that's written straight into the database fails a search, and can
     shot = add_shot()
     _ = publish(admin(), shot, "cup", "hand", Frames(1, 9))
     _ = revise(admin(), shot, "hand", [Frames(1, 9)])
-    with db.Pool = db.new_pool(), db.Db = test_db.of_scene() {
-      _ = db.execute("""
-        insert into attachment (shot_id, id, since, child, parent, first_frame, last_frame, author_id)
-        values (1, 2, 2, 'hand', 'cup', 9, 20, 1)
-        """)
-    }
+    run_directly("""
+      insert into attachment (shot_id, id, since, child, parent, first_frame, last_frame, author_id)
+      values (1, 2, 2, 'hand', 'cup', 9, 20, 1)
+      """)
 
     expect admin().get("{shot}/frames/9").status() == 500
     expect admin().get("{shot}/revisions/2").status() == 500
@@ -514,10 +535,8 @@ test "the database refuses to rewrite history, whoever asks" {
       "update attachment set author_id = 1 where since = 2",
     ]
 
-    with db.Pool = db.new_pool(), db.Db = test_db.of_scene() {
-      for rewrite in rewrites {
-        expect db.execute(rewrite) fails error.Error { status: 500, .. }
-      }
+    for rewrite in rewrites {
+      expect run_directly(rewrite) fails error.Error { status: 500, .. }
     }
 
     expect [1, 2, 3].map(number => ann.get("{shot}/revisions/{number}").body) == plans
@@ -808,7 +827,6 @@ test "a dry run doesn't use up its idempotency key, and is worked out afresh eac
 }
 
 test "shots, ids and plans from before edits are kept" {
-  older = database.Migrations.steps[..12]
   inserts: [Sql] = [
     "insert into shot (name, last_revision) values ('balcony', 3)",
     """
@@ -823,7 +841,7 @@ test "shots, ids and plans from before edits are kept" {
       """,
   ]
 
-  test_db.run(main, older, inserts: inserts, () => {
+  with_upgraded_server(before: "add primary key (shot_id, since, id)", inserts: inserts, () => {
     wanted = Edit {
       publish: [hold("cup", "tray", 7, 9), hold("hat", "head", 1, 2)],
       retime: [shift(1, 1, 6)],
@@ -986,16 +1004,8 @@ test "no route serves a token that's ended while the request is arriving" {
 
 // Holds the statement's locks for two seconds. Meanwhile a request is sent, and then `end` is run.
 fn held_up_by<T: Owned>(lock: sql.Statement, send: fn() -> Reply, end: fn() -> T) -> (Reply, T) {
-  var own = test_db.of_scene()
-  own.idle_transaction_timeout = none
   (_, reply, ended) = tasks.all(
-    () => with db.Pool = db.new_pool(), db.Db = own {
-      db.transaction_no_retry(tx => {
-        _ = tx.execute_and_count(lock)
-        wait(2s)
-        tx.rollback()
-      })
-    },
+    () => run_directly(lock, undo_after: 2s),
     () => {
       wait(500ms)
       send()
@@ -1009,8 +1019,23 @@ fn held_up_by<T: Owned>(lock: sql.Statement, send: fn() -> Reply, end: fn() -> T
   (reply, ended)
 }
 
-fn end_token(id: Int) {
-  expect admin().post("/accounts/{id}/token", "").status() == 201
+fn account_id(name: Str) -> Int {
+  rows = test_db.rows("select name, id from account")
+  some([_, some(id)]) = rows.first_where(row => row[0] == name) else panic("it has been added")
+  id.to_int() else panic("an id is a number")
+}
+
+fn end_token_of(name: Str) {
+  expect admin().post("/accounts/{account_id(name)}/token", "").status() == 201
+}
+
+// Holds a request up with this lock, and meanwhile ends the leaver's token. Returns the request's
+// reply, and the rows that had been saved when the ending was answered.
+fn end_token_during(leaver: Str, lock: sql.Statement, send: fn() -> Reply) -> (Reply, Rows) {
+  held_up_by(lock, send, () => {
+    end_token_of(leaver)
+    saved_rows()
+  })
 }
 
 test "one of the staff can't issue a token once their own has been ended, however long the list" {
@@ -1020,11 +1045,11 @@ test "one of the staff can't issue a token once their own has been ended, howeve
     "analyze account",
   ]
 
-  test_db.run(main, database.Migrations.steps, inserts: inserts, () => {
+  with_prepared_server(inserts, () => {
     (issued, _) = held_up_by(
       "select 1 from account where id = 800 for key share",
       () => with_token("sam", "stored for sam").post("/accounts/800/token", ""),
-      () => end_token(2),
+      () => end_token_of("sam"),
     )
 
     expect issued.status() == 401
@@ -1037,11 +1062,7 @@ test "a request that's waiting for its shot gets 401 once its token has been end
   with_server(() => {
     scene = set_scene()
     _ = scene.call(:ann, wish_for(:cup, :hand, 1, 9))
-    (reply, _) = held_up_by(
-      "select 1 from shot for update",
-      () => scene.call(:ann, request),
-      () => end_token(2),
-    )
+    (reply, _) = held_up_by(shot_lock(), () => scene.call(:ann, request), () => end_token_of("ann"))
 
     expect reply.status() == 401
   })
@@ -1084,7 +1105,9 @@ test "`writes` has every route that writes" {
   })
 }
 
-fn saved_rows() -> List<List<Text?>> {
+type Rows = List<List<Text?>>
+
+fn saved_rows() -> Rows {
   test_db.rows("""
     select account::text from account union all select shot::text from shot
     union all select revision::text from revision union all select attachment::text from attachment
@@ -1092,7 +1115,14 @@ fn saved_rows() -> List<List<Text?>> {
     """)
 }
 
-// A write to any row but account 2 then waits as it commits, for whoever holds advisory lock 1.
+// Changes to any shot queue behind this.
+fn shot_lock() -> sql.Statement { "select 1 from shot for update" }
+
+// Commits queue behind this, in a database that has `stall_commits`.
+fn commit_lock() -> sql.Statement { "select pg_advisory_xact_lock(1)" }
+
+// Makes each write wait for `commit_lock` as it commits. Account 2's row is left out, so a scene
+// that ends a token adds that token's account first.
 const stall_commits: Sql = """
   create function stall() returns trigger language plpgsql as $$ begin
     if tg_table_name <> 'account' or to_jsonb(new)->>'id' <> '2' then
@@ -1110,31 +1140,24 @@ const stall_commits: Sql = """
 
 test "on every route, what's read after a token's ending has all that the token will ever save" {
   write = each(writes)
-  test_db.run(main, database.Migrations.steps, inserts: [stall_commits], () => {
+  with_prepared_server([stall_commits], () => {
     (sam, _) = set_up_for_writes()
-    (reply, when_ended) = held_up_by(
-      "select pg_advisory_xact_lock(1)",
-      () => write.send(sam),
-      () => {
-        end_token(2)
-        saved_rows()
-      },
-    )
+    (reply, when_ended) = end_token_during("sam", commit_lock(), () => write.send(sam))
 
     expect saved_rows() == when_ended
     expect reply.status() is 200 | 201 | 204 or reply.text_at("code") == "already_done"
   })
 }
 
-// Ends account 2's token while a write of theirs is under way, and then sends a `later` request.
+// Ends the leaver's token while a write of theirs is under way, and then sends a `later` request.
 // Returns the statuses of the ending and of that request.
 fn overtake_ending(leaver: TestClient, ender: TestClient, later: fn() -> Reply) -> (Int, Int) {
-  shot = add_shot("under way")
+  (shot, leaver_id) = (add_shot("under way"), account_id(leaver.name))
   (_, statuses) = held_up_by(
-    "select pg_advisory_xact_lock(1)",
+    commit_lock(),
     () => revise(leaver, shot, "cup", [Frames(1, 9)]),
     () => tasks.all(
-      () => ender.post("/accounts/2/token", "").status(),
+      () => ender.post("/accounts/{leaver_id}/token", "").status(),
       () => {
         wait(500ms)
         later().status()
@@ -1146,7 +1169,7 @@ fn overtake_ending(leaver: TestClient, ender: TestClient, later: fn() -> Reply) 
 }
 
 test "an edit that's sent after its token's ending doesn't get ahead of it" {
-  test_db.run(main, database.Migrations.steps, inserts: [stall_commits], () => {
+  with_prepared_server([stall_commits], () => {
     (ann, shot) = (add_account("ann"), add_shot())
     expect overtake_ending(ann, admin(), () => Edit { publish: beads(0, 1) }.send(ann, shot))
       == (201, 401)
@@ -1156,7 +1179,7 @@ test "an edit that's sent after its token's ending doesn't get ahead of it" {
 // Among these, sam tries to end the token of sue, who is ending his, and to replace his own.
 test "on every route, a request that's sent after its token's ending gets 401" {
   write = each(writes + [write_to("POST", "/accounts/2/token")])
-  test_db.run(main, database.Migrations.steps, inserts: [stall_commits], () => {
+  with_prepared_server([stall_commits], () => {
     (sam, sue) = set_up_for_writes()
     expect overtake_ending(sam, each(admin(), sue), () => write.send(sam)) == (201, 401)
   })
@@ -1168,17 +1191,10 @@ test "an ending doesn't wait for anyone else's change to a shot, even of the acc
       + [write_to("POST", "/shots/1/edits", `{"retime":[{"id":3,"frames":{"first":1,"last":5}}]}`)]
   )
 
-  test_db.run(main, database.Migrations.steps, inserts: [stall_commits], () => {
+  with_prepared_server([stall_commits], () => {
     _ = Edit { publish: beads(0, 3) }.send(add_account("ann"), add_shot())
     sam = add_account("sam", :staff)
-    (reply, when_ended) = held_up_by(
-      "select pg_advisory_xact_lock(1)",
-      () => write.send(sam),
-      () => {
-        end_token(2)
-        saved_rows()
-      },
-    )
+    (reply, when_ended) = end_token_during("ann", commit_lock(), () => write.send(sam))
 
     expect reply.status() is 200 | 201 | 204 and saved_rows() != when_ended
   })
@@ -1193,14 +1209,7 @@ test "whatever a change that's waiting for its shot would have got, an ended tok
     var expected = ModelShot {}
     for (who, wish) in wishes { scene.compare(edit expected, who, :publish(wish)) }
     request = expected.request_for(action)
-    (reply, when_ended) = held_up_by(
-      "select 1 from shot for update",
-      () => scene.call(:ann, request),
-      () => {
-        end_token(2)
-        saved_rows()
-      },
-    )
+    (reply, when_ended) = end_token_during("ann", shot_lock(), () => scene.call(:ann, request))
 
     // A dry run doesn't wait for its shot, and nor does a request that can't be read.
     is_dry = request is :edited(wanted) and wanted.dry_run
