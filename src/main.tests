@@ -2,17 +2,14 @@
 import concurrency_check
 import error
 import json { Json }
-import keys { FakeKeys }
 import sim
 import sql
 import tasks
 import server/access_test { Customer }
-import server/db { Schema }
-import server/scenarios {
-  Reply, TestClient, anonymous, as_user, becomes_true, day, kill, start, wait,
-}
+import server/scenarios { Reply, TestClient, anonymous, kill, start, wait }
 import server/test_db
 import ./access { Role }
+import ./conflicts
 import ./drivers { Driven, Stretch }
 import ./frames { Frame, Frames }
 import ./model { Prop, SmallFrame, Wish }
@@ -20,92 +17,18 @@ import ./model_shot {
   Action, Answer, Edit, EditWish, ModelShot, NewLink, Person, Request, Retiming,
 }
 import ./names { Name }
-import ./plans { Stage, Step }
+import ./plans { Step }
 import ./rigs { Attachment }
-import ./conflicts
-
-with scenarios
-
-const admin_token: Str = "the admin's token for tests"
-
-// The test database accepts any client, so its password is empty.
-with Keys, KeyChecks =
-  FakeKeys.with_keys([("DATABASE_URL", "".bytes), ("ADMIN_TOKEN", admin_token.bytes)])
-
-fn with_server(scene: fn()) { test_db.run(main, database.Migrations.steps, scene) }
-
-// The same, on a database that these statements have prepared.
-fn with_prepared_server(statements: [Sql], scene: fn()) {
-  test_db.run(main, database.Migrations.steps, inserts: statements, scene)
+import ./scenes/helpers/clients {
+  add_account, add_shot, admin, decoded, end_token_of, issue_token, last_revision, line_for,
+  merged_plan, post_account, publish, retime, revise, set_up_cup_and_hat, stages_in, with_token,
+}
+import ./scenes/helpers/server {
+  Rows, account_id, let_writes_finish, run_directly, saved_rows, with_prepared_server, with_server,
+  with_upgraded_server,
 }
 
-// The server starts on an older build's rows, and upgrades them. That build had the migrations up
-// to the first whose SQL has `before` in it.
-fn with_upgraded_server(before: Str, inserts: [Sql], scene: fn()) {
-  steps = database.Migrations.steps
-  count = steps.find_where(step => step.statement().with_placeholders().contains(before))
-    else panic("a migration has that text")
-
-  test_db.run(main, steps[..count], inserts: inserts, scene)
-}
-
-// Runs a statement straight on the database, as another program would. With `undo_after`, it keeps
-// its locks for that long, and is then rolled back.
-fn run_directly(statement: sql.Statement, undo_after: Duration? = none) {
-  var own = test_db.of_scene()
-  own.idle_transaction_timeout = none
-  with db.Pool = db.new_pool(), db.Db = own {
-    db.transaction_no_retry(tx => {
-      _ = tx.execute_and_count(statement)
-      if undo_after is some(delay) {
-        wait(delay)
-        tx.rollback()
-      }
-    })
-  }
-}
-
-fn with_token(name: Str, token: Str) -> TestClient {
-  as_user(name).with_header("authorization", "Bearer {token}")
-}
-
-fn admin() -> TestClient { with_token("admin", admin_token) }
-
-fn post_account(by: TestClient, name: Str, role: Role) -> Reply {
-  by.post("/accounts", json.object().text("name", name).text("role", role.name).finish())
-}
-
-// Returns a client who has the account's new token.
-fn issue_token(by: TestClient, id: Int, name: Str) -> TestClient {
-  with_token(name, by.post("/accounts/{id}/token", "").text_at("token"))
-}
-
-fn add_account(name: Str, role: Role = :animator) -> TestClient {
-  issue_token(admin(), post_account(admin(), name, role).int_at("id"), name)
-}
-
-// Returns the shot's path.
-fn add_shot(name: Str = "balcony") -> Text {
-  "/shots/{admin().post("/shots", json.object().text("name", name).finish()).int_at("id")}"
-}
-
-fn revise(client: TestClient, shot: Str, object: Str, ranges: List<Frames>) -> Reply {
-  client.post(
-    "{shot}/revisions",
-    json.object().put("object", object).put("ranges", ranges).finish(),
-  )
-}
-
-fn publish(client: TestClient, shot: Str, child: Str, parent: Str, frames: Frames) -> Reply {
-  body = json.object().put("child", child).put("parent", parent).put("frames", frames).finish()
-  client.post("{shot}/attachments", body)
-}
-
-fn retime(client: TestClient, shot: Str, id: Int, frames: Frames) -> Reply {
-  client.put("{shot}/attachments/{id}/frames", json.encode(frames))
-}
-
-fn last_revision(shot: Str) -> Int { admin().get("{shot}/revisions").int_at("last_revision") }
+with server
 
 // ## Accounts and shots
 
@@ -486,15 +409,6 @@ test "drivers are found by object and by frame" {
 
 // ## Plans
 
-// A line such as "cup 1-5, hat 3-9".
-fn line_for(steps: [Step]) -> Text {
-  steps.map(step => "{step.object.value} {step.frames.first}-{step.frames.last}").join(", ")
-}
-
-fn stages_in(reply: Reply) -> List<Text> {
-  json.decode<List<Stage>>(reply.json_at("stages")).map(stage => line_for(stage))
-}
-
 test "a revision's plan stays the same after later changes and a restart" {
   with_server(() => {
     (ann, pipeline, shot) = (add_account("ann"), add_account("pat", :pipeline), add_shot())
@@ -778,14 +692,6 @@ test "an edit's form is judged before its shot and its ids" {
   })
 }
 
-// Ann's cup is attachment 1, and Bob's hat is 2. Returns Ann, who is account 2, and the shot.
-fn set_up_cup_and_hat() -> (TestClient, Text) {
-  (ann, shot) = (add_account("ann"), add_shot())
-  _ = publish(ann, shot, "cup", "hand", Frames(1, 9))
-  _ = publish(add_account("bob"), shot, "hat", "head", Frames(1, 9))
-  (ann, shot)
-}
-
 test "an edit that's refused for its ids says which, and no other refusal has that field" {
   dry_run = each(false, true)
   with_server(() => {
@@ -854,15 +760,6 @@ test "shots, ids and plans from before edits are kept" {
 }
 
 // ## Merged plans
-
-// A line such as "4 of 5: [hand 10-60] [cup 10-50]", which begins with `through` and
-// `last_revision`.
-fn merged_plan(client: TestClient, shot: Str, query: Str) -> Text {
-  reply = client.get("{shot}/plan?{query}")
-  expect reply.status() == 200
-  stages = stages_in(reply).map(line => " [{line}]").join("")
-  "{reply.int_at("through")} of {reply.int_at("last_revision")}:{stages}"
-}
 
 test "the pipeline catches up with one plan" {
   with_server(() => {
@@ -1019,16 +916,6 @@ fn held_up_by<T: Owned>(lock: sql.Statement, send: fn() -> Reply, end: fn() -> T
   (reply, ended)
 }
 
-fn account_id(name: Str) -> Int {
-  rows = test_db.rows("select name, id from account")
-  some([_, some(id)]) = rows.first_where(row => row[0] == name) else panic("it has been added")
-  id.to_int() else panic("an id is a number")
-}
-
-fn end_token_of(name: Str) {
-  expect admin().post("/accounts/{account_id(name)}/token", "").status() == 201
-}
-
 // Holds a request up with this lock, and meanwhile ends the leaver's token. Returns the request's
 // reply, and the rows that had been saved when the ending was answered.
 fn end_token_during(leaver: Str, lock: sql.Statement, send: fn() -> Reply) -> (Reply, Rows) {
@@ -1103,16 +990,6 @@ test "`writes` has every route that writes" {
     served = scenarios.served_routes().filter(((method, _)) => method != "GET")
     expect served.sorted() == writes.map(write => (write.method, write.pattern)).sorted()
   })
-}
-
-type Rows = List<List<Text?>>
-
-fn saved_rows() -> Rows {
-  test_db.rows("""
-    select account::text from account union all select shot::text from shot
-    union all select revision::text from revision union all select attachment::text from attachment
-    order by 1
-    """)
 }
 
 // Changes to any shot queue behind this.
@@ -1323,11 +1200,6 @@ fn set_scene() -> Scene {
   Scene { shot: add_shot(), clients: [admin(), add_account("ann"), add_account("bo")] }
 }
 
-fn decoded<T: Json + Owned>(reply: Reply, status: Int) -> T {
-  expect reply.status() == status
-  json.decode<T>(reply.body)
-}
-
 data BadIds is Json { attachment_ids: List<Int>? }
 
 fn failure_in(reply: Reply) -> Answer? {
@@ -1455,9 +1327,6 @@ test "an edit's 404 or 403 has just the model's ids" (who: Person, ids: GivenIds
 }
 
 // ## Faults
-
-// A write goes on after its client has been cut off, and could be saved between two reads.
-fn let_writes_finish() { wait(1s) }
 
 test "whatever fails, a retried retiming and withdrawal are each saved once, and whole" {
   set_time_limit(3m)
