@@ -11,18 +11,15 @@ import server/test_db
 import ./access { Role }
 import ./conflicts
 import ./drivers { Driven, Stretch }
-import ./frames { Frame, Frames }
+import ./frames { Frames }
 import ./model { Prop, SmallFrame, Wish }
-import ./model_shot {
-  Action, Answer, Edit, EditWish, ModelShot, NewLink, Person, Request, Retiming,
-}
-import ./names { Name }
+import ./model_shot { Action, Answer, EditWish, ModelShot, Person, Request }
 import ./plans { Step }
-import ./rigs { Attachment }
 import ./scenes/helpers/clients {
   add_account, add_shot, admin, decoded, end_token_of, issue_token, last_revision, line_for,
   merged_plan, post_account, publish, retime, revise, set_up_cup_and_hat, stages_in, with_token,
 }
+import ./scenes/helpers/edit_bodies { Edit, attachments_in, beads, hold, shift }
 import ./scenes/helpers/server {
   Rows, account_id, let_writes_finish, run_directly, saved_rows, with_prepared_server, with_server,
   with_upgraded_server,
@@ -519,27 +516,6 @@ test "only its author or the staff change an attachment, and only in its own sho
 
 // ## Edits
 
-fn hold(child: Name, parent: Name, first: Frame, last: Frame) -> NewLink {
-  NewLink { child, parent, frames: Frames(first, last) }
-}
-
-fn shift(id: Int, first: Frame, last: Frame) -> Retiming {
-  Retiming { id, frames: Frames(first, last) }
-}
-
-fn Edit.send(self, client: TestClient, shot: Str) -> Reply {
-  client.post("{shot}/edits", json.encode(self))
-}
-
-fn Edit.dry(self) -> Edit { Edit { ..self, dry_run: true } }
-
-// A line such as "1 cup 1-50, 3 spoon 40-70".
-fn attachments_in(reply: Reply) -> Text {
-  json.decode<List<Attachment>>(reply.json_at("attachments"))
-    .map(link => "{link.id} {link.child} {link.frames.first}-{link.frames.last}")
-    .join(", ")
-}
-
 fn conflicts_in(reply: Reply, code: Str) -> List<Text> {
   expect reply.status() == 409 and reply.text_at("code") == code
   json.decode<List<conflicts.Conflict>>(reply.json_at("conflicts"))
@@ -648,11 +624,6 @@ test "a cup's handover is moved, tried and turned round, an edit at a time" {
       expect pat.get("{shot}/revisions/{at + 1}").body == plan.body
     }
   })
-}
-
-// Attachments that get in nothing's way.
-fn beads(first: Int, count: Size) -> List<NewLink> {
-  List.filled_by(count, at => hold("bead {first + at}", "string", 1, 9))
 }
 
 test "an edit may leave a shot full, but no fuller" {

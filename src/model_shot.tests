@@ -8,21 +8,12 @@ import ./model { Prop, SmallFrame, Wish }
 import ./names { Name }
 import ./plans { Stage, Step }
 import ./rigs { Attachment }
+import ./scenes/helpers/edit_bodies { Edit, NewLink, Retiming }
 
 pub table Person | account_id: Int {
   admin          | 1
   ann            | 2
   bo             | 3
-}
-
-pub data NewLink { child: Name, parent: Name, frames: Frames }
-pub data Retiming { id: Int, frames: Frames }
-
-pub data Edit is Json {
-  publish: List<NewLink> = [],
-  retime: List<Retiming> = [],
-  withdraw: List<Int> = [],
-  dry_run: Bool = false,
 }
 
 pub type Request =
