@@ -12,9 +12,9 @@ import ./access { Role }
 import ./conflicts
 import ./drivers { Driven, Stretch }
 import ./frames { Frames }
-import ./model { Prop, SmallFrame, Wish }
 import ./model_shot { Action, Answer, EditWish, ModelShot, Person, Request }
 import ./plans { Step }
+import ./scenes/helpers/against_model { Scene, Wishes, set_scene, wish_for }
 import ./scenes/helpers/clients {
   add_account, add_shot, admin, decoded, end_token_of, issue_token, last_revision, line_for,
   merged_plan, post_account, publish, retime, revise, set_up_cup_and_hat, stages_in, with_token,
@@ -1164,76 +1164,6 @@ test "no route saves a request that has `dry_run` in any object of its body" {
 
 // ## The whole server against the model
 
-// A real shot, and a client for each Person.
-data Scene { shot: Text, clients: List<TestClient> }
-
-fn set_scene() -> Scene {
-  Scene { shot: add_shot(), clients: [admin(), add_account("ann"), add_account("bo")] }
-}
-
-data BadIds is Json { attachment_ids: List<Int>? }
-
-fn failure_in(reply: Reply) -> Answer? {
-  match reply.status() {
-    400 => :bad_form
-    403 => :forbidden(decoded<BadIds>(reply, 403).attachment_ids)
-    404 => :not_found(decoded<BadIds>(reply, 404).attachment_ids)
-    409 => :refused(decoded(reply, 409))
-    else => none
-  }
-}
-
-fn Scene.call(self, who: Person, request: Request) -> Reply {
-  client = @clients[Int(who)]
-  match request {
-    :publish(wish) =>
-      publish(client, @shot, wish.child.name, wish.parent.name, model.between(wish.ends))
-    :retime(id, frames) => retime(client, @shot, id, frames)
-    :withdraw(id) => client.delete("{@shot}/attachments/{id}")
-    :edited(wanted) => wanted.send(client, @shot)
-    :revise(prop, ranges) => revise(client, @shot, prop.name, ranges)
-    :list_attachments => client.get("{@shot}/attachments")
-    :timeline(prop, frames) =>
-      client.get("{@shot}/drivers?object={prop.name}&first={frames.first}&last={frames.last}")
-    :on_frame(frame) => client.get("{@shot}/frames/{frame}")
-    :feed(after) => client.get("{@shot}/revisions?after={after}")
-    :plan(number) => client.get("{@shot}/revisions/{number}")
-    :merged_plan(after, limit) => client.get("{@shot}/plan?after={after}&limit={limit}")
-  }
-}
-
-fn Scene.answer(self, who: Person, request: Request) -> Answer {
-  reply = @call(who, request)
-  failure_in(reply) else match request {
-    :publish(_) => :saved(decoded(reply, 201))
-    :retime(_, _) => :saved(decoded(reply, 200))
-    :withdraw(_) => {
-      expect reply.status() == 204
-      :withdrawn
-    }
-    :edited(wanted) if wanted.dry_run => :tried(decoded(reply, 200))
-    :edited(_) =>
-      :edited(decoded(reply, if reply.json_at("revision") == "null" { 200 } else { 201 }))
-    :revise(_, _) => :plan(decoded(reply, 201))
-    :list_attachments => :listing(decoded(reply, 200))
-    :timeline(_, _) => :timeline(decoded(reply, 200))
-    :on_frame(_) => :on_frame(decoded(reply, 200))
-    :feed(_) => :feed(decoded(reply, 200))
-    :plan(_) => :plan(decoded(reply, 200))
-    :merged_plan(_, _) => :merged_plan(decoded(reply, 200))
-  }
-}
-
-// Sends the request to both the server and the model.
-fn Scene.compare(self, edit expected: ModelShot, who: Person, request: Request) {
-  expect @answer(who, request) == expected.answer(who, request)
-}
-
-fn Scene.compare_everything(self, edit expected: ModelShot) {
-  for question in expected.questions() { @compare(edit expected, :bo, question) }
-}
-
-type Wishes = List<(Person, Wish)> where it.size <= 8
 type Actions = List<(Person, Action)> where it.size <= 12
 
 test "every answer in a shot's history agrees with the model" (wishes: Wishes, actions: Actions) {
@@ -1352,10 +1282,6 @@ test "whatever fails, an edit is seen whole or not at all, and a retry saves it 
   })
 }
 
-fn Scene.with_key(self, key: Str) -> Scene {
-  Scene { ..self, clients: @clients.map(client => client.with_header("idempotency-key", key)) }
-}
-
 // ## Races
 
 type Call = concurrency_check.Call<(Person, Request), Answer>
@@ -1424,10 +1350,6 @@ fn Scene.race(
   expect concurrency_check.find_violation(before, calls, (expected, call) => {
     call.result == expected.answer(call.request.0, call.request.1)
   }) is none
-}
-
-fn wish_for(child: Prop, parent: Prop, first: SmallFrame, last: SmallFrame) -> Request {
-  :publish(Wish { child, parent, ends: (first, last) })
 }
 
 test "any two changes that get in each other's way are taken one at a time" {
