@@ -5,7 +5,6 @@ import json { Json }
 import sim
 import sql
 import tasks
-import server/access_test { Customer }
 import server/scenarios { Reply, TestClient, anonymous, kill, start, wait }
 import server/test_db
 import ./access { Role }
@@ -24,6 +23,7 @@ import ./scenes/helpers/server {
   Rows, account_id, let_writes_finish, run_directly, saved_rows, with_prepared_server, with_server,
   with_upgraded_server,
 }
+import ./scenes/helpers/write_routes { set_up_for_writes, write_to, writes }
 
 with server
 
@@ -819,30 +819,6 @@ test "a merged plan that could be very long covers fewer revisions, and the next
 
 // ## Roles
 
-fn set_up_crew(name: Str) -> Customer {
-  (animator, pipeline, shot) =
-    (add_account(name), add_account("{name}'s farm", :pipeline), add_shot(name))
-  _ = publish(animator, shot, "cup", "hand", Frames(1, 9))
-  _ = retime(animator, shot, 1, Frames(1, 5))
-  _ = revise(animator, shot, "hand", [Frames(1, 9)])
-  _ = Edit { publish: beads(0, 3) }.send(animator, shot)
-  _ = Edit { retime: [shift(4, 1, 5), shift(5, 1, 5)], withdraw: [6] }.send(animator, shot)
-  _ = animator.delete("{shot}/attachments/5")
-  _ = animator.get("{shot}/drivers?object=cup&first=1&last=9")
-  Customer {
-    people: [animator, pipeline],
-    refused: [(pipeline, "POST PUT DELETE /*")],
-    staff: [admin()],
-    staff_only: ["/accounts/* except /accounts/:id", "POST PUT PATCH DELETE /accounts/*"],
-  }
-}
-
-// This finds each route by itself, so it covers those that are added later.
-test "no route lets the pipeline write, or an animator manage accounts" {
-  set_time_limit(5m)
-  access_test.run(with_server, set_up_crew, [:shared("/shots/*"), :shared("GET /accounts/:id")])
-}
-
 // This finds each route by itself too.
 test "no route serves a token that's ended while the request is arriving" {
   with_server(() => {
@@ -923,43 +899,6 @@ test "a request that's waiting for its shot gets 401 once its token has been end
     (reply, _) = held_up_by(shot_lock(), () => scene.call(:ann, request), () => end_token_of("ann"))
 
     expect reply.status() == 401
-  })
-}
-
-// For each route that writes, a request that it would save after `set_up_for_writes`.
-data Write { method: Text, pattern: Text, body: Text }
-
-fn write_to(method: Str, pattern: Str, body: Str = "") -> Write { Write { method, pattern, body } }
-
-const writes: List<Write> = [
-  write_to("POST", "/accounts", `{"name":"spare","role":"staff"}`),
-  write_to("POST", "/accounts/:id/token"),
-  write_to("POST", "/shots", `{"name":"stairs"}`),
-  write_to(
-    "POST",
-    "/shots/:shot_id/attachments",
-    `{"child":"hat","parent":"head","frames":{"first":1,"last":9}}`,
-  ),
-  write_to("PUT", "/shots/:shot_id/attachments/:id/frames", `{"first":1,"last":5}`),
-  write_to("DELETE", "/shots/:shot_id/attachments/:id"),
-  write_to("POST", "/shots/:shot_id/edits", `{"withdraw":[3]}`),
-  write_to("POST", "/shots/:shot_id/revisions", `{"object":"cup","ranges":[{"first":1,"last":9}]}`),
-]
-
-fn Write.path(self) -> Text { @pattern.replace(":shot_id", "1").replace(":id", "3") }
-fn Write.send(self, client: TestClient) -> Reply { client.call(@method, @path(), @body) }
-
-// Returns accounts 2 and 3, who are on the staff. The second is the author of attachment 3.
-fn set_up_for_writes() -> (TestClient, TestClient) {
-  (sam, sue) = (add_account("sam", :staff), add_account("sue", :staff))
-  _ = Edit { publish: beads(0, 3) }.send(sue, add_shot())
-  (sam, sue)
-}
-
-test "`writes` has every route that writes" {
-  with_server(() => {
-    served = scenarios.served_routes().filter(((method, _)) => method != "GET")
-    expect served.sorted() == writes.map(write => (write.method, write.pattern)).sorted()
   })
 }
 
@@ -1063,102 +1002,6 @@ test "whatever a change that's waiting for its shot would have got, an ended tok
     is_dry = request is :edited(wanted) and wanted.dry_run
     expect (reply.status() == 401) == not (is_dry or expected.answer(:ann, request) == :bad_form)
     expect saved_rows() == when_ended
-  })
-}
-
-// ## Flags that a route doesn't read
-
-test "a try-out that's asked for in the wrong place is refused, and isn't saved" {
-  with_server(() => {
-    (ann, shot) = set_up_cup_and_hat()
-    keyed = ann.with_header("idempotency-key", "a")
-    shorter = `{"retime":[{"id":1,"frames":{"first":1,"last":5}}]}`
-    spoon = `{"child":"spoon","parent":"cup","frames":{"first":1,"last":9}}`
-    requests: List<(TestClient, Text, Text, Text)> = [
-      (keyed, "POST", "{shot}/edits?dry_run=true", shorter),
-      (ann, "DELETE", "{shot}/attachments/1?dry_run=true", ""),
-      (ann, "DELETE", "{shot}/attachments/1", `{"dry_run":true}`),
-      (ann, "POST", "{shot}/attachments?x=1", spoon),
-      (ann, "PUT", "{shot}/attachments/1/frames?x=1", `{"first":1,"last":5}`),
-      (ann, "POST", "{shot}/revisions?x=1", `{"object":"cup","ranges":[{"first":1,"last":9}]}`),
-      (ann, "POST", "/shots?x=1", `{"name":"stairs"}`),
-      (admin(), "POST", "/accounts?x=1", `{"name":"cy","role":"animator"}`),
-      (admin(), "POST", "/accounts/2/token?x=1", ""),
-      (admin(), "POST", "/accounts/2/token", `{"dry_run":true}`),
-    ]
-
-    for (client, method, target, body) in requests {
-      expect client.call(method, target, body).status() == 400
-      expect anonymous().call(method, target, body).status() == 401
-    }
-
-    expect last_revision(shot) == 2 and ann.get("{shot}/plan?x=1").status() == 200
-    saved = keyed.post("{shot}/edits", shorter)
-    expect saved.status() == 201 and saved.int_at("revision") == 3
-  })
-}
-
-// Sends the write with something extra, and then as it should be, under the same key. Returns the
-// reply to the first when it's sent once more.
-fn Write.expect_refused(self, target: Str, body: Str, why: Str) -> Reply {
-  keyed = set_up_for_writes().0.with_header("idempotency-key", "a")
-  before = saved_rows()
-  refused = keyed.call(@method, target, body)
-  expect refused.status() == 400 and refused.text_at("error").contains(why)
-  expect anonymous().call(@method, target, body).status() == 401
-  expect saved_rows() == before
-
-  expect @send(keyed).status() is 200 | 201 | 204
-  after = saved_rows()
-  again = keyed.call(@method, target, body)
-  expect after != before and saved_rows() == after
-  again
-}
-
-test "no route that writes takes a query" {
-  write = each(writes)
-  query = each("dry_run=true", "dry_run", "x=", "=1", "%zz&a=1&a=2")
-  with_server(() => {
-    expect write.expect_refused("{write.path()}?{query}", write.body, "query").status() == 400
-  })
-}
-
-test "a route that needs no body only takes an empty one, or an empty object" {
-  write = each(writes.filter(each => each.body.is_empty()))
-  body = each(`{"dry_run":true}`, `{"x":null}`, "dry_run=true", "null", "[]", " ", `{}{}`)
-  with_server(() => {
-    // A used key is refused before a body is read, and a request for a token has no use for one.
-    again = write.expect_refused(write.path(), body, "body")
-    expect if write.method == "DELETE" {
-      again.text_at("code") == "key_reused"
-    } else {
-      again.status() == 400
-    }
-  })
-}
-
-test "an empty object is as good as no body, and an empty query is as good as none" {
-  write = each(writes.filter(each => each.body.is_empty()))
-  (query, body) = each(("", `{}`), ("", "\{ }\n"), ("?", ""))
-  with_server(() => {
-    expect set_up_for_writes().0.call(write.method, write.path() + query, body).status() is 201
-      | 204
-  })
-}
-
-test "no route saves a request that has `dry_run` in any object of its body" {
-  write = each(writes.filter(each => not each.body.is_empty()))
-  with_server(() => {
-    (sam, _) = set_up_for_writes()
-    before = saved_rows()
-    for at, byte in write.body.bytes {
-      if byte != '{' { continue }
-      body = write.body[..=at] + `"dry_run":true,` + write.body[at + 1..]
-      is_tried = at == 0 and write.pattern.ends_with("/edits")
-      expect sam.call(write.method, write.path(), body).status() == if is_tried { 200 } else { 400 }
-    }
-
-    expect saved_rows() == before
   })
 }
 
