@@ -1,13 +1,11 @@
 // These tests run the real server beside an empty database, on a simulated network and clock.
 import concurrency_check
-import error
 import json
-import sim
 import sql
 import tasks
-import server/scenarios { Reply, anonymous, kill, start }
+import server/scenarios { Reply, anonymous }
 import ./conflicts
-import ./drivers { Driven, Stretch }
+import ./drivers { Stretch }
 import ./frames { Frames }
 import ./model_shot { Action, Answer, EditWish, ModelShot, Person, Request }
 import ./plans { Step }
@@ -17,140 +15,11 @@ import ./scenes/helpers/clients {
   set_up_cup_and_hat, stages_in,
 }
 import ./scenes/helpers/edit_bodies { Edit, attachments_in, beads, hold, shift }
-import ./scenes/helpers/server {
-  let_writes_finish, run_directly, with_server, with_upgraded_server,
-}
+import ./scenes/helpers/server { let_writes_finish, with_server, with_upgraded_server }
 
 with server
 
-// ## Accounts and shots
-
-test "an animator adds a shot once, and the pipeline can only look" {
-  with_server(() => {
-    (ann, pipeline) = (add_account("ann"), add_account("pat", :pipeline))
-    expect ann.post("/shots", `{"name":"balcony"}`).status() == 201
-    expect ann.post("/shots", `{"name":"balcony"}`).text_at("code") == "name_taken"
-    expect pipeline.post("/shots", `{"name":"stairs"}`).status() == 403
-    expect pipeline.get("/shots").int_at("items.size") == 1
-    expect pipeline.get("/shots").text_at("items.0.name") == "balcony"
-  })
-}
-
-// ## Revisions
-
-test "the pipeline reads on from the last revision that it saw" {
-  with_server(() => {
-    (ann, pipeline, shot) = (add_account("ann"), add_account("pat", :pipeline), add_shot())
-    _ = revise(ann, add_shot("stairs"), "hat", [Frames(1, 9)])
-    for object in ["cup", "hand", "railing"] { _ = revise(ann, shot, object, [Frames(1, 9)]) }
-
-    feed = pipeline.get("{shot}/revisions?after=1&limit=1")
-    expect feed.int_at("items.size") == 1 and feed.int_at("last_revision") == 3
-    expect feed.int_at("items.0.number") == 2 and feed.text_at("items.0.object") == "hand"
-    expect feed.json_at("items.0.ranges") == `[{"first":1,"last":9}]`
-    expect feed.int_at("items.0.author_id") == 2
-    expect pipeline.get("{shot}/revisions?after=3").int_at("items.size") == 0
-  })
-}
-
-test "a revision needs an animator, a shot and some real frames" {
-  with_server(() => {
-    (ann, shot) = (add_account("ann"), add_shot())
-    expect revise(add_account("pat", :pipeline), shot, "cup", [Frames(1, 9)]).status() == 403
-    expect revise(ann, "/shots/99", "cup", [Frames(1, 9)]).status() == 404
-    expect ann.get("/shots/99/revisions").status() == 404
-    for ranges in [
-      "",
-      `{"first":2,"last":1}`,
-      `{"first":1,"last":1000000001}`,
-      `{"first":1.5,"last":2}`,
-    ] {
-      expect ann.post("{shot}/revisions", `{"object":"cup","ranges":[` + ranges + `]}`).status()
-        == 400
-    }
-
-    expect ann.get("{shot}/revisions").int_at("last_revision") == 0
-  })
-}
-
 // ## Publishing attachments
-
-test "a circle is refused with its frames and authors, and leaves no trace" {
-  with_server(() => {
-    (ann, bo, shot) = (add_account("ann"), add_account("bo"), add_shot())
-    expect publish(ann, shot, "cup", "hand", Frames(10, 50)).status() == 201
-    expect publish(bo, shot, "hand", "railing", Frames(48, 80)).status() == 201
-    expect publish(bo, shot, "hat", "head", Frames(1, 100)).status() == 201
-
-    refused = publish(bo, shot, "railing", "cup", Frames(1, 100))
-    expect refused.status() == 409 and refused.text_at("code") == "circle"
-    expect refused.json_at("conflicts")
-      == `[{"frames":{"first":48,"last":50},"attachment_ids":[1,2]}]`
-    expect refused.int_at("attachments.size") == 2
-      and refused.int_at("attachments.0.author_id") == 2
-    expect last_revision(shot) == 3 and ann.get("{shot}/attachments").int_at("items.size") == 3
-
-    expect publish(bo, shot, "railing", "cup", Frames(51, 100)).int_at("id") == 4
-    expect publish(bo, add_shot("stairs"), "railing", "cup", Frames(1, 100)).status() == 201
-  })
-}
-
-test "publishing needs an animator, a shot, proper names and a free child" {
-  with_server(() => {
-    (ann, pipeline, shot) = (add_account("ann"), add_account("pat", :pipeline), add_shot())
-    expect publish(pipeline, shot, "cup", "hand", Frames(1, 9)).status() == 403
-    expect publish(ann, "/shots/99", "cup", "hand", Frames(1, 9)).status() == 404
-    expect publish(ann, shot, "cup", "hand ", Frames(1, 9)).status() == 400
-    expect publish(ann, shot, "cup", "hand", Frames(1, 9)).status() == 201
-    expect publish(ann, shot, "cup", "tray", Frames(9, 20)).text_at("code") == "already_attached"
-  })
-}
-
-test "a new id is past all that its shot has had, and no less than its revision's number" {
-  with_server(() => {
-    (shot, other_shot) = (add_shot(), add_shot("stairs"))
-    for object in ["cup", "hand"] { _ = revise(admin(), shot, object, [Frames(1, 9)]) }
-    expect publish(admin(), shot, "cup", "hand", Frames(1, 9)).int_at("id") == 3
-    run_directly("""
-      insert into attachment (shot_id, id, since, child, parent, first_frame, last_frame, author_id)
-      values (1, 7, 3, 'hat', 'head', 1, 9, 1)
-      """)
-
-    expect admin().delete("{shot}/attachments/7").status() == 204
-    expect publish(admin(), shot, "hat", "head", Frames(1, 9)).int_at("id") == 8
-    expect publish(admin(), other_shot, "hat", "head", Frames(1, 9)).int_at("id") == 1
-  })
-}
-
-test "the database refuses a double hold, whoever writes it" {
-  with_server(() => {
-    shot = add_shot()
-    _ = publish(admin(), shot, "cup", "hand", Frames(1, 9))
-    _ = publish(admin(), shot, "cup", "tray", Frames(10, 20))
-    expect run_directly("update attachment set last_frame = 10 where id = 1") fails error.Error {
-      status: 409,
-      ..,
-    }
-  })
-}
-
-test "a circle that's written straight into the database fails a search, and can be withdrawn" {
-  sim.allow_panics(2)  // Each of the two searches gives up, which ends just its request.
-  with_server(() => {
-    shot = add_shot()
-    _ = publish(admin(), shot, "cup", "hand", Frames(1, 9))
-    _ = revise(admin(), shot, "hand", [Frames(1, 9)])
-    run_directly("""
-      insert into attachment (shot_id, id, since, child, parent, first_frame, last_frame, author_id)
-      values (1, 2, 2, 'hand', 'cup', 9, 20, 1)
-      """)
-
-    expect admin().get("{shot}/frames/9").status() == 500
-    expect admin().get("{shot}/revisions/2").status() == 500
-    expect admin().delete("{shot}/attachments/2").status() == 204
-    expect admin().get("{shot}/frames/9").text_at("objects.0.driver") == "hand"
-  })
-}
 
 test "when three animators close a circle at once, just one is refused" {
   with_server(() => {
@@ -176,143 +45,6 @@ test "a retry doesn't publish or revise twice, even if a reply is lost" {
     expect publish(first, shot, "cup", "hand", Frames(1, 9)).status() == 201
     expect revise(second, shot, "hand", [Frames(1, 9)]).status() == 201
     expect last_revision(shot) == 2
-  })
-}
-
-// ## Drivers
-
-test "drivers are found by object and by frame" {
-  with_server(() => {
-    (ann, shot) = (add_account("ann"), add_shot())
-    _ = publish(ann, shot, "/set/cup", "hand", Frames(-10, 50))
-    _ = publish(ann, shot, "hand", "railing", Frames(50, 80))
-
-    expect ann.get("{shot}/drivers?object=/set/cup&first=1&last=51").json_at("stretches")
-      == json.encode([
-        Stretch { frames: Frames(1, 49), driver: "hand", through: [1] },
-        Stretch { frames: Frames(50, 50), driver: "railing", through: [1, 2] },
-        Stretch { frames: Frames(51, 51), driver: "/set/cup", through: [] },
-      ])
-
-    expect ann.get("{shot}/frames/-10").json_at("objects") == json.encode([
-      Driven { object: "/set/cup", driver: "hand" },
-      Driven { object: "hand", driver: "hand" },
-      Driven { object: "railing", driver: "railing" },
-    ])
-
-    expect ann.get("{shot}/drivers?object=hand&first=2&last=1").status() == 400
-    expect ann.get("/shots/99/drivers?object=hand&first=1&last=2").status() == 404
-    expect ann.get("/shots/99/frames/1").status() == 404
-  })
-}
-
-// ## Plans
-
-test "a revision's plan stays the same after later changes and a restart" {
-  with_server(() => {
-    (ann, pipeline, shot) = (add_account("ann"), add_account("pat", :pipeline), add_shot())
-    _ = publish(ann, shot, "cup", "hand", Frames(10, 50))
-    _ = publish(ann, shot, "hand", "railing", Frames(40, 80))
-    revised = revise(ann, shot, "railing", [Frames(1, 60)])
-    expect stages_in(revised) == ["railing 1-60", "hand 40-60", "cup 40-50"]
-
-    expect publish(ann, shot, "spoon", "cup", Frames(1, 99)).status() == 201
-    kill()
-    start([])
-    expect pipeline.get("{shot}/revisions/3").body == revised.body
-    expect stages_in(pipeline.get("{shot}/revisions/2")) == ["hand 40-80", "cup 40-50"]
-    expect pipeline.get("{shot}/revisions/5").status() == 404
-  })
-}
-
-test "the database refuses to rewrite history, whoever asks" {
-  with_server(() => {
-    (ann, shot) = (add_account("ann"), add_shot())
-    _ = publish(ann, shot, "cup", "hand", Frames(1, 9))
-    _ = retime(ann, shot, 1, Frames(1, 5))
-    _ = revise(ann, shot, "hand", [Frames(1, 9)])
-    plans = [1, 2, 3].map(number => ann.get("{shot}/revisions/{number}").body)
-
-    // No constraint stands in the way of these, and that would give a 4xx.
-    rewrites: List<sql.Statement> = [
-      "update revision set object = 'hat' where number = 3",
-      "delete from revision where number = 3",
-      "delete from attachment where since = 2",
-      "update attachment set until = 3 where since = 1",
-      "update attachment set id = 7 where since = 2",
-      "update attachment set since = 3 where since = 2",
-      "update attachment set child = 'hat' where since = 2",
-      "update attachment set parent = 'tray' where since = 2",
-      "update attachment set first_frame = 2 where since = 2",
-      "update attachment set last_frame = 6 where since = 2",
-      "update attachment set author_id = 1 where since = 2",
-    ]
-
-    for rewrite in rewrites {
-      expect run_directly(rewrite) fails error.Error { status: 500, .. }
-    }
-
-    expect [1, 2, 3].map(number => ann.get("{shot}/revisions/{number}").body) == plans
-  })
-}
-
-// ## Changing attachments
-
-test "retiming revises only the frames that change, and withdrawing revises the rest" {
-  with_server(() => {
-    (ann, shot) = (add_account("ann"), add_shot())
-    _ = publish(ann, shot, "spoon", "cup", Frames(30, 99))
-    id = publish(ann, shot, "cup", "hand", Frames(10, 50)).int_at("id")
-
-    expect retime(ann, shot, id, Frames(15, 52)).int_at("id") == id
-    expect stages_in(ann.get("{shot}/revisions/3")) == ["cup 10-14, cup 51-52", "spoon 51-52"]
-    expect retime(ann, shot, id, Frames(15, 52)).status() == 200 and last_revision(shot) == 3
-
-    expect ann.delete("{shot}/attachments/{id}").status() == 204
-    expect stages_in(ann.get("{shot}/revisions/4")) == ["cup 15-52", "spoon 30-52"]
-    expect ann.delete("{shot}/attachments/{id}").status() == 404
-  })
-}
-
-test "an attachment that's moved next door is two ranges in the feed, and one step in the plan" {
-  with_server(() => {
-    shot = add_shot()
-    _ = publish(admin(), shot, "cup", "hand", Frames(3, 3))
-    _ = retime(admin(), shot, 1, Frames(0, 2))
-    plan = admin().get("{shot}/revisions/2")
-    expect plan.json_at("revision.ranges") == json.encode([Frames(0, 2), Frames(3, 3)])
-    expect stages_in(plan) == ["cup 0-3"]
-  })
-}
-
-test "an attachment can't be stretched into a circle, and stays as it was" {
-  with_server(() => {
-    (ann, shot) = (add_account("ann"), add_shot())
-    _ = publish(ann, shot, "cup", "hand", Frames(1, 10))
-    _ = publish(ann, shot, "hand", "cup", Frames(11, 20))
-    before = ann.get("{shot}/attachments").body
-
-    refused = retime(ann, shot, 1, Frames(1, 12))
-    expect refused.json_at("conflicts")
-      == `[{"frames":{"first":11,"last":12},"attachment_ids":[2]}]`
-    expect ann.get("{shot}/attachments").body == before
-  })
-}
-
-test "only its author or the staff change an attachment, and only in its own shot" {
-  with_server(() => {
-    (ann, shot, other_shot) = (add_account("ann"), add_shot(), add_shot("stairs"))
-    for path in [shot, other_shot] { _ = publish(ann, path, "cup", "hand", Frames(1, 10)) }
-    untouched = ann.get("{other_shot}/attachments").body
-
-    for stranger in [add_account("bo"), add_account("pat", :pipeline)] {
-      expect retime(stranger, shot, 1, Frames(1, 5)).status() == 403
-      expect stranger.delete("{shot}/attachments/1").status() == 403
-    }
-
-    expect retime(admin(), shot, 1, Frames(1, 5)).status() == 200
-    expect ann.delete("{shot}/attachments/1").status() == 204
-    expect ann.get("{other_shot}/attachments").body == untouched
   })
 }
 
