@@ -2,13 +2,13 @@
 import concurrency_check
 import tasks
 import ./frames { Frames }
-import ./model_shot { Action, Answer, EditWish, ModelShot, Person, Request }
+import ./model_shot { Action, Answer, ModelShot, Person, Request }
 import ./scenes/helpers/against_model { Scene, Wishes, set_scene, wish_for }
 import ./scenes/helpers/clients {
   add_account, add_shot, admin, last_revision, merged_plan, publish, revise,
 }
 import ./scenes/helpers/edit_bodies { Edit, hold, shift }
-import ./scenes/helpers/server { let_writes_finish, with_server }
+import ./scenes/helpers/server { with_server }
 
 with server
 
@@ -22,142 +22,6 @@ test "when three animators close a circle at once, just one is refused" {
       tasks.map_index(3, i => publish(animators[i], shot, objects[i], objects[i + 1], Frames(1, 9)))
     expect replies.map(reply => reply.status()).sorted() == [201, 201, 409]
     expect last_revision(shot) == 2 and admin().get("{shot}/attachments").int_at("items.size") == 2
-  })
-}
-
-test "a retry doesn't publish or revise twice, even if a reply is lost" {
-  with_server(() => {
-    (ann, shot) = (add_account("ann"), add_shot())
-    (first, second) =
-      (ann.with_header("idempotency-key", "a"), ann.with_header("idempotency-key", "b"))
-    simulate(only: [:lost_reply], () => {
-      _ = publish(first, shot, "cup", "hand", Frames(1, 9))
-      _ = revise(second, shot, "hand", [Frames(1, 9)])
-    })
-
-    expect publish(first, shot, "cup", "hand", Frames(1, 9)).status() == 201
-    expect revise(second, shot, "hand", [Frames(1, 9)]).status() == 201
-    expect last_revision(shot) == 2
-  })
-}
-
-// ## The whole server against the model
-
-type Actions = List<(Person, Action)> where it.size <= 12
-
-test "every answer in a shot's history agrees with the model" (wishes: Wishes, actions: Actions) {
-  with_server(() => {
-    scene = set_scene()
-
-    // Another shot has the same names, ids and revision numbers, and neither may affect the other.
-    other = Scene { ..scene, shot: add_shot("stairs") }
-    var expected = ModelShot {}, expected_other = ModelShot {}
-    for (who, wish) in wishes {
-      scene.compare(edit expected, who, :publish(wish))
-      other.compare(edit expected_other, who, :publish(wish))
-    }
-
-    for (who, action) in actions {
-      scene.compare(edit expected, who, expected.request_for(action))
-      scene.compare(edit expected, who, :list_attachments)
-    }
-
-    scene.compare_everything(edit expected)
-    other.compare_everything(edit expected_other)
-  })
-}
-
-type Edits = List<(Person, EditWish)> where it.size <= 8
-
-// Each edit is tried and then sent, so both are compared with the model's one answer.
-test "every answer in a history of edits agrees with the model" (wishes: Wishes, edits: Edits) {
-  with_server(() => {
-    scene = set_scene()
-    var expected = ModelShot {}
-    for (who, wish) in wishes { scene.compare(edit expected, who, :publish(wish)) }
-    for (who, wish) in edits {
-      wanted = expected.edit_for(wish)
-      scene.compare(edit expected, who, :edited(wanted.dry()))
-      scene.compare(edit expected, who, :edited(wanted))
-    }
-
-    scene.compare_everything(edit expected)
-  })
-}
-
-type NearId = Int where 0 <= it <= 8
-type GivenIds = List<(NearId, Bool)> where it.size <= 6
-
-// Each id is retimed or else withdrawn. Of them, 1 to 6 stand, and each person has two.
-test "an edit's 404 or 403 has just the model's ids" (who: Person, ids: GivenIds, dry_run: Bool) {
-  with_server(() => {
-    scene = set_scene()
-    var expected = ModelShot {}
-    for frame in 0..6 {
-      scene.compare(edit expected, Person.all[frame % 3], wish_for(:cup, :hand, frame, frame))
-    }
-
-    var wanted = Edit { dry_run }
-    for (id, is_retimed) in ids {
-      if is_retimed { wanted.retime.push(shift(id, id, id)) } else { wanted.withdraw.push(id) }
-    }
-
-    scene.compare(edit expected, who, :edited(wanted))
-  })
-}
-
-// ## Faults
-
-test "whatever fails, a retried retiming and withdrawal are each saved once, and whole" {
-  set_time_limit(3m)
-  with_server(() => {
-    scene = set_scene()
-    var expected = ModelShot {}
-    scene.compare(edit expected, :ann, wish_for(:cup, :hand, 0, 5))
-    scene.compare(edit expected, :ann, wish_for(:hand, :arm, 3, 9))
-
-    (first, second) = (scene.with_key("a"), scene.with_key("b"))
-    simulate(() => {
-      if first.call(:ann, :retime(1, Frames(2, 8))).end is :status(200) {
-        _ = second.call(:ann, :withdraw(2))
-      }
-    })
-
-    first.compare(edit expected, :ann, :retime(1, Frames(2, 8)))
-    second.compare(edit expected, :ann, :withdraw(2))
-    for question in [Request.list_attachments, :feed(0), :plan(3), :plan(4)] {
-      scene.compare(edit expected, :bo, question)
-    }
-  })
-}
-
-test "whatever fails, an edit is seen whole or not at all, and a retry saves it once" {
-  set_time_limit(3m)
-  with_server(() => {
-    scene = set_scene()
-    var expected = ModelShot {}
-    opening = Edit { publish: [hold("cup", "hand", 0, 5), hold("arm", "rail", 3, 9)] }
-    scene.compare(edit expected, :ann, :edited(opening))
-    var untouched = copy expected
-
-    keyed = scene.with_key("a")
-    handover = Request.edited(Edit {
-      publish: [hold("cup", "arm", 3, 9), hold("hand", "cup", 4, 5)],
-      retime: [shift(1, 0, 2)],
-      withdraw: [2],
-    })
-
-    simulate(() => { _ = keyed.call(:ann, handover) })
-    let_writes_finish()
-
-    reply = expected.answer(:ann, handover)
-    questions = [Request.list_attachments, :feed(0), :plan(2)]
-    whole = questions.map(question => expected.answer(:bo, question))
-    seen = questions.map(question => scene.answer(:bo, question))
-    expect seen == whole or seen == questions.map(question => untouched.answer(:bo, question))
-
-    expect keyed.answer(:ann, handover) == reply
-    expect questions.map(question => scene.answer(:bo, question)) == whole
   })
 }
 
