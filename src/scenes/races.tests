@@ -1,18 +1,16 @@
-// These tests run the real server beside an empty database, on a simulated network and clock.
+// Animators change a shot at the same moment, while the pipeline reads it.
 import concurrency_check
 import tasks
-import ./frames { Frames }
-import ./model_shot { Action, Answer, ModelShot, Person, Request }
-import ./scenes/helpers/against_model { Scene, Wishes, set_scene, wish_for }
-import ./scenes/helpers/clients {
+import /src/frames { Frames }
+import /src/model_shot { Action, Answer, ModelShot, Person, Request }
+import ./helpers/against_model { Scene, Wishes, set_scene, wish_for }
+import ./helpers/clients {
   add_account, add_shot, admin, last_revision, merged_plan, publish, revise,
 }
-import ./scenes/helpers/edit_bodies { Edit, hold, shift }
-import ./scenes/helpers/server { with_server }
+import ./helpers/edit_bodies { Edit, hold, shift }
+import ./helpers/server { with_server }
 
 with server
-
-// ## Publishing attachments
 
 test "when three animators close a circle at once, just one is refused" {
   with_server(() => {
@@ -25,7 +23,22 @@ test "when three animators close a circle at once, just one is refused" {
   })
 }
 
-// ## Races
+test "a merged plan is wholly from before a change, or wholly from after it" {
+  with_server(() => {
+    shot = add_shot()
+    _ = revise(admin(), shot, "hand", [Frames(1, 9)])
+    simulate(only: [], () => {
+      (_, plan) = tasks.all(
+        () => publish(admin(), shot, "cup", "hand", Frames(5, 12)),
+        () => merged_plan(admin(), shot, ""),
+      )
+
+      expect plan is "1 of 1: [hand 1-9]" | "2 of 2: [cup 10-12, hand 1-9] [cup 5-9]"
+    })
+  })
+}
+
+// ## Races against the model
 
 type Call = concurrency_check.Call<(Person, Request), Answer>
 
@@ -161,21 +174,6 @@ test "a pipeline that passes `through` back misses nothing, while animators are 
     ]
 
     simulate(only: [], () => scene.race(expected, animators, :catches_up))
-  })
-}
-
-test "a merged plan is wholly from before a change, or wholly from after it" {
-  with_server(() => {
-    shot = add_shot()
-    _ = revise(admin(), shot, "hand", [Frames(1, 9)])
-    simulate(only: [], () => {
-      (_, plan) = tasks.all(
-        () => publish(admin(), shot, "cup", "hand", Frames(5, 12)),
-        () => merged_plan(admin(), shot, ""),
-      )
-
-      expect plan is "1 of 1: [hand 1-9]" | "2 of 2: [cup 10-12, hand 1-9] [cup 5-9]"
-    })
   })
 }
 
