@@ -10,7 +10,7 @@ import ./helpers/clients {
   add_account, add_shot, admin, last_revision, line_for, publish, set_up_cup_and_hat, stages_in,
 }
 import ./helpers/edit_bodies { Edit, attachments_in, beads, hold, shift }
-import ./helpers/server { with_server, with_upgraded_server }
+import ./helpers/server { account_id, with_server, with_upgraded_server }
 
 with server
 
@@ -225,5 +225,39 @@ test "shots, ids and plans from before edits are kept" {
     expect attachments_in(wanted.send(admin(), "/shots/1")) == "1 cup 1-6, 4 cup 7-9, 5 hat 1-2"
     expect [1, 2, 3, 4].map(number => stages_in(admin().get("/shots/1/revisions/{number}")))
       == [["cup 1-9"], ["hand 5-20", "cup 5-9"], ["hand 5-20", "cup 5-9"], ["cup 7-9, hat 1-2"]]
+  })
+}
+
+test "when the staff retime someone's attachment, only the revision is theirs" {
+  with_server(() => {
+    (ann, sam, shot) = (add_account("ann"), add_account("sam", :staff), add_shot())
+    _ = publish(ann, shot, "cup", "hand", Frames(1, 9))
+
+    saved = Edit { retime: [shift(1, 5, 12)] }.send(sam, shot)
+    expect saved.status() == 201 and saved.int_at("revision") == 2
+    expect attachments_in(saved) == "1 cup 5-12"
+    expect saved.int_at("attachments.0.author_id") == account_id("ann")
+    expect ann.get("{shot}/attachments").json_at("items") == saved.json_at("attachments")
+
+    plan = ann.get("{shot}/revisions/2")
+    expect plan.int_at("revision.author_id") == account_id("sam")
+    expect stages_in(plan) == ["cup 1-4, cup 10-12"]
+  })
+}
+
+test "a refused edit doesn't use up its idempotency key" {
+  with_server(() => {
+    (ann, shot) = (add_account("ann"), add_shot())
+    (keyed, wanted) = (ann.with_header("idempotency-key", "a"), Edit { withdraw: [1] })
+    refused = wanted.send(keyed, shot)
+    expect refused.status() == 404 and refused.json_at("attachment_ids") == "[1]"
+
+    _ = publish(ann, shot, "cup", "hand", Frames(1, 9))
+    for _ in 0..2 {
+      saved = wanted.send(keyed, shot)
+      expect saved.status() == 201 and saved.body == `{"revision":2,"attachments":[]}`
+    }
+
+    expect last_revision(shot) == 2
   })
 }

@@ -1,10 +1,11 @@
 // Catching up on several revisions with one plan.
 import server/scenarios { anonymous }
 import /src/frames { Frames }
+import /src/names { Name }
 import ./helpers/clients {
-  add_account, add_shot, admin, last_revision, merged_plan, publish, retime, revise,
+  add_account, add_shot, admin, last_revision, merged_plan, publish, retime, revise, stages_in,
 }
-import ./helpers/edit_bodies { Edit, hold }
+import ./helpers/edit_bodies { Edit, hold, shift }
 import ./helpers/server { with_server }
 
 with server
@@ -91,5 +92,28 @@ test "a merged plan that could be very long covers fewer revisions, and the next
     expect halved.int_at("through") == 7 and halved.int_at("last_revision") == 10
     expect halved.body == admin().get("{shot}/plan?after=5&limit=2").body
     expect admin().get("{shot}/plan?after=7").int_at("through") == 10
+  })
+}
+
+test "a merged plan reaches the least frame and the greatest" {
+  with_server(() => {
+    (shot, end) = (add_shot(), 1_000_000_000)
+    opening = [hold("cup", "hand", -end, end), hold("spoon", "cup", end, end)]
+    _ = Edit { publish: opening }.send(admin(), shot)
+    _ = Edit { retime: [shift(1, -end + 1, end - 1)] }.send(admin(), shot)
+    expect stages_in(admin().get("{shot}/plan?after=1"))
+      == ["cup {-end}-{-end}, cup {end}-{end}", "spoon {end}-{end}"]
+  })
+}
+
+test "a stage is in order of its names' bytes, in a merged plan as in a movement's" {
+  with_server(() => {
+    shot = add_shot()
+    names: List<Name> = ["é", "cup", "Cup", "z", "cup 10", "cup 2"]
+    _ = Edit { publish: names.map(name => hold(name, "hand", 1, 9)) }.send(admin(), shot)
+
+    expected: List<Text> = ["hand 3-3", "Cup 3-3, cup 3-3, cup 10 3-3, cup 2 3-3, z 3-3, é 3-3"]
+    expect stages_in(revise(admin(), shot, "hand", [Frames(3, 3)])) == expected
+    expect stages_in(admin().get("{shot}/plan?after=1")) == expected
   })
 }

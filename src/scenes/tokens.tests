@@ -63,6 +63,20 @@ test "every account has just one working token, which is the last that it was gi
   })
 }
 
+test "a request for a token that's repeated with its idempotency key issues another" {
+  with_server(() => {
+    (ann, shot) = (add_account("ann"), add_shot())
+    _ = publish(ann, shot, "cup", "hand", Frames(1, 9))
+
+    keyed = admin().with_header("idempotency-key", "a")
+    replies = List.filled_by(2, _ => keyed.post("/accounts/{account_id("ann")}/token", ""))
+    expect replies.all(reply => reply.status() == 201)
+
+    holders = [ann] + replies.map(reply => with_token("ann", reply.text_at("token")))
+    expect holders.map(client => client.delete("{shot}/attachments/1").status()) == [401, 401, 204]
+  })
+}
+
 fn has_working_token(reply: Reply) -> Bool {
   reply.end is :status(201)
     and with_token("holder", reply.text_at("token")).get("/shots").status() == 200

@@ -1,6 +1,8 @@
 // A write refuses a query or a body that it wouldn't read, such as a misplaced `dry_run`.
+import json
 import server/scenarios { Reply, TestClient, anonymous }
-import ./helpers/clients { admin, last_revision, set_up_cup_and_hat }
+import ./helpers/clients { add_account, add_shot, admin, last_revision, set_up_cup_and_hat }
+import ./helpers/edit_bodies { Edit, beads }
 import ./helpers/server { saved_rows, with_server }
 import ./helpers/write_routes { Write, set_up_for_writes, writes }
 
@@ -97,5 +99,20 @@ test "no route saves a request that has `dry_run` in any object of its body" {
     }
 
     expect saved_rows() == before
+  })
+}
+
+test "a query or a body is refused after the token and the role, and before the path's id" {
+  with_server(() => {
+    (ann, pat, shot) = (add_account("ann"), add_account("pat", :pipeline), add_shot())
+    wanted = Edit { publish: beads(0, 1) }
+    replies = [anonymous(), pat, ann].map(by => by.post("{shot}/edits?x=1", json.encode(wanted)))
+    expect replies.map(reply => reply.status()) == [401, 403, 400]
+    expect ann.post("/shots/99/edits?x=1", json.encode(wanted)).status() == 400
+
+    for (id, status) in [(1, 409), (99, 404)] {
+      expect admin().post("/accounts/{id}/token", `{"x":1}`).status() == 400
+      expect admin().post("/accounts/{id}/token", `{}`).status() == status
+    }
   })
 }
