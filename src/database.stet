@@ -130,5 +130,23 @@ pub Migrations is db.Schema {
       "let_attachments_leave_accounts_unlocked",
       "alter table attachment drop constraint attachment_author_id_fkey",
     ).ignorable(),
+
+    // This checks what that key did, and locks nothing. A step from `db_rules` would make all the
+    // changes to one author's attachments take turns. The author can't be changed later, and the
+    // key of the revision that they published it in keeps their account from being deleted.
+    db.step(
+      "attachment_author_is_an_account",
+      """
+        create function check_attachment_author() returns trigger
+        language plpgsql set search_path from current as $$ begin
+          if not exists (select from account where id = new.author_id) then
+            raise foreign_key_violation using message = 'an attachment''s author must be an account';
+          end if;
+          return null;
+        end $$;
+        create trigger author_is_an_account after insert on attachment
+          for each row execute function check_attachment_author()
+        """,
+    ).ignorable(),
   ]
 }

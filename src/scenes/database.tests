@@ -4,7 +4,7 @@ import sim
 import sql
 import /src/frames { Frames }
 import ./helpers/clients { add_account, add_shot, admin, publish, retime, revise }
-import ./helpers/server { run_directly, with_server }
+import ./helpers/server { account_id, run_directly, with_server }
 
 with server
 
@@ -17,6 +17,26 @@ test "the database refuses a double hold, whoever writes it" {
       status: 409,
       ..,
     }
+  })
+}
+
+fn insert_hat_by(author_id: Int) {
+  run_directly("""
+    insert into attachment (shot_id, id, since, child, parent, first_frame, last_frame, author_id)
+    values (1, 2, 1, 'hat', 'head', 1, 9, {author_id})
+    """)
+}
+
+// tokens.tests shows that this check doesn't hold up the ending of the author's token.
+test "the database refuses an attachment whose author isn't an account" {
+  with_server(() => {
+    (ann, shot) = (add_account("ann"), add_shot())
+    _ = publish(admin(), shot, "cup", "hand", Frames(1, 9))
+    expect insert_hat_by(99) fails error.Error { status: 409, .. }
+    expect ann.get("{shot}/attachments").int_at("items.size") == 1
+
+    insert_hat_by(account_id("ann"))
+    expect ann.get("{shot}/attachments").int_at("items.1.author_id") == account_id("ann")
   })
 }
 
