@@ -1,9 +1,7 @@
 #!/usr/bin/env python3
 """Ends tokens that are in use, on two real copies of the server."""
 import contextlib
-import http.client
 import itertools
-import json
 import os
 import random
 import sys
@@ -12,38 +10,42 @@ import time
 from concurrent.futures import ThreadPoolExecutor
 
 sys.dont_write_bytecode = True
-from real_servers import PORTS, TOKEN, add_shot, call, expect, frames, link, publish_in_edits, two_servers
+from harness import (
+    TOKEN, add_account, add_shot, call, frames, last_revision, link, new_token, publish_in_edits, read_list,
+    send, two_servers,
+)
 
 TRIES = int(os.environ.get("TRIES", 2))
+IDLE = 1  # Lists are read from this copy, which isn't kept busy.
 
 
-def send(method, path, body=None, token=TOKEN):
-    """Returns the status, and the body unread, since parsing a long one holds up the other threads."""
-    with contextlib.closing(http.client.HTTPConnection("127.0.0.1", PORTS[0], timeout=60)) as connection:
-        connection.request(method, path, body and json.dumps(body), {"authorization": f"Bearer {token}"})
-        reply = connection.getresponse()
-        return reply.status, reply.read()
+def end_a_token_while_it_writes(writers=24):
+    """Changes are queued for the shot when their token is ended, and none may be saved afterward."""
+    shot = add_shot("dismissed")
+    account = add_account("animator")
+    token = new_token(account)
 
+    def revise_until_refused(i):
+        """Returns how many revisions it was told were saved."""
+        body = {"object": "cup", "ranges": [frames(1, 9)]}
+        for saved in range(1000):
+            status, reply = call("POST", f"{shot}/revisions", body, i % 2, token)
+            if status == 401:
+                return saved
+            if status != 201:
+                # The token ended between saving this revision and showing its plan.
+                assert (status, reply["code"]) == (409, "already_done"), reply
+                return saved + 1
+        raise AssertionError("the token was never refused")
 
-def add_account(role):
-    return expect(201, "POST", "/accounts", {"name": role, "role": role})["id"]
+    with ThreadPoolExecutor(writers) as pool:
+        work = [pool.submit(revise_until_refused, i) for i in range(writers)]
+        while last_revision(shot) < 2 * writers and not any(each.done() for each in work):
+            time.sleep(0.01)
+        new_token(account)
+        when_ended = last_revision(shot)
 
-
-def new_token(account, copy=0, by=TOKEN):
-    """This ends the account's last one."""
-    status, reply = call("POST", f"/accounts/{account}/token", copy=copy, token=by)
-    assert status == 201, reply
-    return reply["token"]
-
-
-def read_list(path):
-    """It's read from the second copy, which isn't kept busy."""
-    items, after = [], ""
-    while after is not None:
-        page = call("GET", f"{path}?after={after}", copy=1)[1]
-        items += page["items"]
-        after = page.get("next")
-    return items
+    assert sum(each.result() for each in work) == last_revision(shot) == when_ended >= 2 * writers
 
 
 def add_large_shot():
@@ -87,10 +89,10 @@ def dismiss(account, ender, requests, path):
             time.sleep(0.001)
         time.sleep(random.uniform(0, 0.05))
         new_token(account, *ender)
-        when_ended = read_list(path)
+        when_ended = read_list(path, IDLE)
 
     sending.result()
-    assert read_list(path) == when_ended
+    assert read_list(path, IDLE) == when_ended
     assert set(statuses) <= {201, 401}, statuses
     return statuses.count(201), when_ended
 
@@ -124,7 +126,7 @@ def end_a_token_that_waits_for_a_shot(large_shot, publishes=10):
     token = new_token(account)
 
     def publish(_):
-        status, reply = send("POST", f"{large_shot}/attachments", link("crane", "c499", 1, 1000), token)
+        status, reply = send("POST", f"{large_shot}/attachments", link("crane", "c499", 1, 1000), token=token)
         assert status == 401 or (status == 409 and b'"code":"circle"' in reply), (status, reply[:300])
         return status, time.monotonic()
 
@@ -143,7 +145,7 @@ def add_shots_to_retime(token, count=128):
     """Returns each one's path for edits. Its attachments are 1 to 100."""
     def add(i):
         path = f"{add_shot(f'retimed {i}')}/edits"
-        assert send("POST", path, {"publish": [link(f"bead {n}", "string", 1, 1) for n in range(100)]}, token)[0] == 201
+        assert send("POST", path, {"publish": [link(f"bead {n}", "string", 1, 1) for n in range(100)]}, token=token)[0] == 201
         return path
 
     with ThreadPoolExecutor(4) as pool:
@@ -158,12 +160,12 @@ def end_a_token_that_keeps_editing(account, paths, copy):
     token, saved = new_token(account), [0] * len(paths)
 
     def revisions():
-        return sum(shot["last_revision"] for shot in read_list("/shots"))
+        return sum(shot["last_revision"] for shot in read_list("/shots", IDLE))
 
     def edit_until_refused(i):
         for _ in range(200):
             wanted = frames(1, next(LAST_FRAMES))
-            status, _ = send("POST", paths[i], {"retime": [{"id": n + 1, "frames": wanted} for n in range(100)]}, token)
+            status, _ = send("POST", paths[i], {"retime": [{"id": n + 1, "frames": wanted} for n in range(100)]}, token=token)
             if status != 201:
                 return status
             saved[i] += 1
@@ -183,6 +185,8 @@ def end_a_token_that_keeps_editing(account, paths, copy):
 
 
 with two_servers():
+    end_a_token_while_it_writes()
+
     animator = add_account("animator")
     retimed = add_shots_to_retime(new_token(animator))
     for turn in range(2 * TRIES):

@@ -4,19 +4,16 @@ import sys
 import time
 
 sys.dont_write_bytecode = True
-from real_servers import SMALL, add_shot, call, expect, frames, link, publish_in_edits, two_servers
+from harness import (
+    SMALL, add_shot, call, expect, frames, last_revision, link, longest_name, publish_in_edits, two_servers,
+)
 
 START = -10**9
 WHOLE = frames(START, START + 10**6)
 
 
-def name(label):
-    """It's as long as allowed, and twice that in JSON."""
-    return str(label).rjust(200, '"')
-
-
 def step(label, span):
-    return {"object": name(label), "frames": span}
+    return {"object": longest_name(label), "frames": span}
 
 
 def singles(count, offset=0, gap=2):
@@ -26,13 +23,13 @@ def singles(count, offset=0, gap=2):
 def shot_with(title, pairs):
     """Each child follows its parent throughout. Returns the shot and its newest revision."""
     shot = add_shot(title)
-    publish_in_edits(shot, [link(name(child), name(parent), **WHOLE) for child, parent in pairs])
-    return shot, expect(200, "GET", f"{shot}/revisions?limit=1")["last_revision"]
+    publish_in_edits(shot, [link(longest_name(child), longest_name(parent), **WHOLE) for child, parent in pairs])
+    return shot, last_revision(shot)
 
 
 def move(shot, label, ranges):
     for at in range(0, len(ranges), 100):
-        expect(201, "POST", f"{shot}/revisions", {"object": name(label), "ranges": ranges[at:at + 100]})
+        expect(201, "POST", f"{shot}/revisions", {"object": longest_name(label), "ranges": ranges[at:at + 100]})
 
 
 def merged_plan(shot, after):
@@ -71,7 +68,7 @@ def cut_up_a_cup(links=49):
 
     covered, stages = merged_plan(shot, after)
     assert covered == 100 and len(stages) == len(chain)
-    cup = [[each["frames"] for each in stage if each["object"] == name("cup")] for stage in stages]
+    cup = [[each["frames"] for each in stage if each["object"] == longest_name("cup")] for stage in stages]
     assert cup[:links + 1] == [own] + pulls[::-1] and not any(cup[links + 1:])
 
 
@@ -82,8 +79,8 @@ def slide_a_hundred_holds(edits=99):
     def holds(turn):
         return [frames(START + 1000 * i + 2 * turn, START + 1000 * i + 2 * turn + 500) for i in range(100)]
 
-    ids = publish_in_edits(shot, [link(name("cup"), name("hand"), **span) for span in holds(0)])
-    after = expect(200, "GET", f"{shot}/revisions?limit=1")["last_revision"]
+    ids = publish_in_edits(shot, [link(longest_name("cup"), longest_name("hand"), **span) for span in holds(0)])
+    after = last_revision(shot)
     for turn in range(1, edits + 1):
         expect(201, "POST", f"{shot}/edits", {"retime": [{"id": id, "frames": span} for id, span in zip(ids, holds(turn))]})
     move(shot, 0, [WHOLE])
@@ -96,7 +93,7 @@ def fall_far_behind_in_a_full_shot():
     """Merged whole, these movements would make nine million steps."""
     shot, after = shot_with("far behind", [])
     move(shot, 0, singles(9000))
-    publish_in_edits(shot, [link(name(i + 1), name(i), **WHOLE) for i in range(1000)])
+    publish_in_edits(shot, [link(longest_name(i + 1), longest_name(i), **WHOLE) for i in range(1000)])
 
     # The chain isn't there for the first 90, so only a plan that covers its edits is long.
     assert merged_plan(shot, 0) == (50, [[step(0, at) for at in singles(5000)]])

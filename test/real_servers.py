@@ -1,65 +1,15 @@
 #!/usr/bin/env python3
 """Races two real copies of the server on one database, and then asks for the largest replies."""
-import contextlib
-import json
-import os
 import random
-import subprocess
-import time
-import urllib.error
+import sys
 import urllib.parse
-import urllib.request
 from concurrent.futures import ThreadPoolExecutor
 
-TOKEN = "the-admin-token-for-this-script"
-PORTS = [int(os.environ["PORT"]), int(os.environ["PORT"]) + 1]
-SMALL = 1  # This copy is short of memory, and still has to send the longest plan of an edit.
-
-
-def call(method, path, body=None, copy=0, token=TOKEN):
-    request = urllib.request.Request(
-        f"http://127.0.0.1:{PORTS[copy]}{path}",
-        method=method,
-        data=None if body is None else json.dumps(body).encode(),
-        headers={"authorization": f"Bearer {token}", "content-type": "application/json"},
-    )
-    try:
-        with urllib.request.urlopen(request, timeout=60) as reply:
-            return reply.status, None if reply.status == 204 else json.load(reply)
-    except urllib.error.HTTPError as refusal:
-        return refusal.code, json.load(refusal)
-
-
-def expect(status, method, path, body=None):
-    began = time.monotonic()
-    got, reply = call(method, path, body)
-    assert got == status, (method, path, got, str(reply)[:300])
-    if (took := time.monotonic() - began) > 0.05:
-        print(f"{took:.2f} s: {method} {path[:40]}")
-    return reply
-
-
-def wait_until_up(copy):
-    for _ in range(300):
-        try:
-            if call("GET", "/shots", copy=copy)[0] == 200:
-                return
-        except OSError:
-            pass
-        time.sleep(0.1)
-    raise SystemExit("the server didn't start")
-
-
-def add_shot(name):
-    return f"/shots/{expect(201, 'POST', '/shots', {'name': name})['id']}"
-
-
-def frames(first, last):
-    return {"first": first, "last": last}
-
-
-def link(child, parent, first, last):
-    return {"child": child, "parent": parent, "frames": frames(first, last)}
+sys.dont_write_bytecode = True
+from harness import (
+    SMALL, add_account, add_shot, call, expect, frames, last_revision, link, longest_name, new_token,
+    publish_in_edits, read_list, two_servers,
+)
 
 
 def race_round_a_ring(name, size=24):
@@ -192,59 +142,17 @@ def catch_up_while_animators_work(animators=8):
 
     for each in work:
         each.result()
-    assert after == expect(200, "GET", f"{shot}/revisions")["last_revision"]
+    assert after == last_revision(shot)
     for after, plan in replies:
         covered = [expect(200, "GET", f"{shot}/revisions/{number + 1}") for number in range(after, plan["through"])]
         assert sorted(work_in(plan["stages"])) == sorted({key for own in covered for key in work_in(own["stages"])})
 
 
-def end_a_token_while_it_writes(writers=24):
-    """Changes are queued for the shot when their token is ended, and none may be saved afterward."""
-    shot = add_shot("dismissed")
-    account = expect(201, "POST", "/accounts", {"name": "ann", "role": "animator"})["id"]
-    token = expect(201, "POST", f"/accounts/{account}/token")["token"]
-
-    def last_revision():
-        return expect(200, "GET", f"{shot}/revisions?limit=1")["last_revision"]
-
-    def revise_until_refused(i):
-        """Returns how many revisions it was told were saved."""
-        body = {"object": "cup", "ranges": [frames(1, 9)]}
-        for saved in range(1000):
-            status, reply = call("POST", f"{shot}/revisions", body, i % 2, token)
-            if status == 401:
-                return saved
-            if status != 201:
-                # The token ended between saving this revision and showing its plan.
-                assert (status, reply["code"]) == (409, "already_done"), reply
-                return saved + 1
-        raise AssertionError("the token was never refused")
-
-    with ThreadPoolExecutor(writers) as pool:
-        work = [pool.submit(revise_until_refused, i) for i in range(writers)]
-        while last_revision() < 2 * writers and not any(each.done() for each in work):
-            time.sleep(0.01)
-        expect(201, "POST", f"/accounts/{account}/token")
-        when_ended = last_revision()
-
-    assert sum(each.result() for each in work) == last_revision() == when_ended >= 2 * writers
-
-
-def list_accounts():
-    items, query = [], ""
-    while True:
-        page = expect(200, "GET", f"/accounts{query}")
-        items += page["items"]
-        if "next" not in page:
-            return items
-        query = f"?after={page['next']}"
-
-
 def race_to_issue_tokens(size=12, rounds=20):
     """The staff each add an account at once, and then all issue a token for the same one."""
-    name = '"' * 200  # This is as long as allowed, and there are enough accounts to fill pages.
-    ids = [expect(201, "POST", "/accounts", {"name": name, "role": "staff"})["id"] for _ in range(size)]
-    tokens = [expect(201, "POST", f"/accounts/{id}/token")["token"] for id in ids]
+    name = longest_name()  # There are enough of these accounts to fill pages.
+    ids = [add_account("staff", name) for _ in range(size)]
+    tokens = [new_token(id) for id in ids]
 
     def all_post(path, body=None):
         with ThreadPoolExecutor(size) as pool:
@@ -258,7 +166,7 @@ def race_to_issue_tokens(size=12, rounds=20):
         statuses = [call("GET", f"/accounts/{added[0]}", token=token)[0] for token in issued]
         assert sorted(statuses) == [200] + [401] * (size - 1), statuses
 
-        listed = {item["id"]: item for item in list_accounts()}
+        listed = {item["id"]: item for item in read_list("/accounts")}
         assert [listed[id]["added_by"] for id in added] == ids
         assert listed[added[0]]["token_issued_by"] == ids[statuses.index(200)]
 
@@ -268,9 +176,8 @@ def fill_a_shot(half=500):
     shot = add_shot("full")
     end = 2 * half
 
-    # These names are as long as allowed, and twice that in JSON.
-    crane = "crane".ljust(200, '"')
-    chain = [str(i).ljust(200, '"') for i in range(half + 1)]
+    crane = longest_name("crane")
+    chain = [longest_name(i) for i in range(half + 1)]
     for i in range(half):
         expect(201, "POST", f"{shot}/attachments", link(chain[i + 1], chain[i], 1, end))
     for i in range(1, half + 1):
@@ -300,8 +207,8 @@ def fill_a_shot(half=500):
 def ask_for_the_longest_plan(depth=549):
     """The movement's own 100 ranges cut each object's frames further, to 303,000 steps and 139 MB."""
     shot = add_shot("longest")
-    crane = "crane".ljust(200, '"')
-    chain = [str(i).ljust(200, '"') for i in range(depth + 1)]
+    crane = longest_name("crane")
+    chain = [longest_name(i) for i in range(depth + 1)]
     start, end = -10**9, -10**9 + 5000
     cuts = [frames(start + 2 * i, start + 2 * i) for i in range(1000 - depth + 99)]
     last_lift = cuts[-100]["first"]
@@ -316,12 +223,6 @@ def ask_for_the_longest_plan(depth=549):
     assert plan["stages"][1:] == [[{"object": name, "frames": cut} for cut in cuts] for name in chain]
 
 
-def publish_in_edits(shot, links):
-    """Returns their ids."""
-    edits = [{"publish": links[at:at + 100]} for at in range(0, len(links), 100)]
-    return [each["id"] for edit in edits for each in expect(201, "POST", f"{shot}/edits", edit)["attachments"]]
-
-
 def send_the_largest_edits():
     """Every name is as long as allowed, and the refusals have as many conflicts as can be."""
     shot = add_shot("crowded")
@@ -332,7 +233,7 @@ def send_the_largest_edits():
 
     # Each lift closes a circle round a long chain, and the edit's other attachments hang from it.
     shot = add_shot("knotted")
-    chain = [str(i).rjust(200, '"') for i in range(600)]
+    chain = [longest_name(i) for i in range(600)]
     lifts = [frames(2 * i, 2 * i) for i in range(500)]
     publish_in_edits(shot, [link(chain[i + 1], chain[i], 0, 1000) for i in range(500)])
     publish_in_edits(shot, [link(chain[0], "crane", **lift) for lift in lifts])
@@ -345,9 +246,9 @@ def send_the_largest_edits():
 def ask_for_the_longest_plan_of_an_edit(lifts=403, retimed=97):
     """A chain hangs from a hook, and changes stage at each end of a lift or of a retiming's frames."""
     shot = add_shot("longest edit")
-    crane, mast, arm, hook = (name.rjust(200, '"') for name in ("crane", "mast", "arm", "hook"))
-    rope = [hook] + [f"rope {i}".rjust(200, '"') for i in range(retimed)]
-    chain = [str(i).rjust(200, '"') for i in range(1000 - lifts - retimed - 1)]
+    crane, mast, arm, hook = (longest_name(name) for name in ("crane", "mast", "arm", "hook"))
+    rope = [hook] + [longest_name(f"rope {i}") for i in range(retimed)]
+    chain = [longest_name(i) for i in range(1000 - lifts - retimed - 1)]
     middle = -10**9 + 5000
     whole = frames(middle - 2000, middle + 2000)
 
@@ -383,34 +284,13 @@ def ask_for_the_longest_plan_of_an_edit(lifts=403, retimed=97):
     assert sum(map(len, tried)) > 685_000
 
 
-@contextlib.contextmanager
-def two_servers():
-    servers = [
-        subprocess.Popen([os.environ["PROGRAM"]], env={
-            **os.environ, "PORT": str(port), "ADMIN_TOKEN": TOKEN, **({"STET_MEMORY": "256M"} if copy == SMALL else {}),
-        })
-        for copy, port in enumerate(PORTS)
-    ]
-    try:
-        for copy in range(len(servers)):
-            wait_until_up(copy)
-        yield
-    finally:
-        for server in servers:
-            server.terminate()
-        for server in servers:
-            server.wait()
-
-
-if __name__ == "__main__":
-    with two_servers():
-        for turn in range(5):
-            race_round_a_ring(f"ring {turn}")
-        follow_while_animators_work()
-        catch_up_while_animators_work()
-        end_a_token_while_it_writes()
-        race_to_issue_tokens()
-        fill_a_shot()
-        ask_for_the_longest_plan()
-        send_the_largest_edits()
-        ask_for_the_longest_plan_of_an_edit()
+with two_servers():
+    for turn in range(5):
+        race_round_a_ring(f"ring {turn}")
+    follow_while_animators_work()
+    catch_up_while_animators_work()
+    race_to_issue_tokens()
+    fill_a_shot()
+    ask_for_the_longest_plan()
+    send_the_largest_edits()
+    ask_for_the_longest_plan_of_an_edit()
