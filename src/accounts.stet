@@ -8,7 +8,7 @@ import server/http { Created }
 import server/owned
 import server/row
 import server/verbs { Verbs }
-import ./access { Bearer, ListedAccount, NamedAccount, Reader, Role, Staff }
+import ./access { Bearer, Reader, Role, Staff }
 import ./names { Name }
 import ./unread
 
@@ -22,9 +22,23 @@ pub fn add_routes(edit router: http.Router<Bearer>) {
   router.write("POST /accounts/:id/token", replace_token)
 }
 
+pub data ListedAccount is Row {
+  id: Int,
+  name: Name,
+  role: Role,
+  added_by: Int?,
+  has_token: Bool,
+  token_issued_by: Int?,
+}
+
+pub ListedAccount is Json { writes_null = true }
+
 fn list_accounts(staff: Staff, edit tx: Tx, paging: owned.Wanted<100>) -> Page<ListedAccount> {
   tx.page<ListedAccount>(access.account_list(staff), "id", paging.page())
 }
+
+// All that anyone but the staff may learn of an account.
+pub data NamedAccount is Json, Row { id: Int, name: Name }
 
 fn show_account(_: Reader, edit tx: Tx, id: Int) -> NamedAccount {
   error.found(tx.find<NamedAccount>(access.account_names(), id))

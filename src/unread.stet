@@ -3,10 +3,14 @@ import error
 import json { Json }
 import server/http
 
+// Each caller's `admit` checks the query, so that no route can forget to. The library only gives
+// `admit` the request as a field of a record.
+pub data Sent { request: http.Request }
+
 // No write reads its query.
-pub fn check_query(request: http.Request) {
-  (_, query) = request.target().cut('?')
-  if request.may_write() and query is some(text) and not text.is_empty() {
+pub fn check_query(sent: Sent) {
+  (_, query) = sent.request.target().cut('?')
+  if sent.request.may_write() and query is some(text) and not text.is_empty() {
     fail error.bad_request(
       "A write can't have a query. To try an edit out, put `dry_run` in its body."
     )
