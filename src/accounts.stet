@@ -48,9 +48,9 @@ data NewAccount is Json { name: Name, role: Role }
 data Added is Json, Row { id: Int }
 
 fn add_account(staff: Staff, edit tx: Tx, new: NewAccount) -> Created<Added> {
-  held = access.hold_token(edit tx, staff)
+  writer = access.lock_token(edit tx, staff)
   Created(row.required(tx.execute_one<Added>("""
-    insert into {access.accounts_for_staff(held)} (name, role, added_by)
+    insert into {access.accounts_for_staff(writer)} (name, role, added_by)
     values ({new.name}, {new.role}, {staff.account_id}) returning id
     """)))
 }
@@ -67,9 +67,9 @@ fn replace_token(staff: Staff, id: Int, body: http.Body) -> http.Response {
 
   token = auth.new_token()
   db.read_committed(tx => {
-    held = access.lock_account(edit tx, staff, id)
+    writer = access.lock_for_ending(edit tx, staff, id)
     tx.must_change("""
-      update {access.accounts_for_staff(held)}
+      update {access.accounts_for_staff(writer)}
       set token_hash = {token.hash}, issued_hash = {token.hash}, issued_by = {staff.account_id}
       where id = {id}
       """)

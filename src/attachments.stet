@@ -40,7 +40,8 @@ fn publish(
   new: NewAttachment,
 ) -> Created<Attachment> {
   shot = history.lock(edit tx, animator, shot_id)
-  link = new.published(shots.next_attachment_id(edit tx, shot_id, shot.next_revision), animator)
+  link =
+    new.published(shots.next_attachment_id(edit tx, shot_id, shot.lock.next_revision), animator)
   history.save(edit tx, animator, shot, changes.publish(shot.attachments, link))
   Created(link)
 }

@@ -95,8 +95,8 @@ pub Migrations is db.Schema {
     ).ignorable(),
 
     // An older build replaces `token_hash` and leaves the rest, so `issued_hash` says which token
-    // `issued_by` is about. There are no foreign keys, since those would lock the caller's row, and
-    // their writes could then hold off the ending of their token. Accounts are never deleted.
+    // `issued_by` is about. There are no foreign keys (src/locks.stet says why), and accounts are
+    // never deleted.
     db.step(
       "record_who_let_them_in",
       "alter table account add added_by bigint, add issued_by bigint, add issued_hash bytea",
@@ -124,8 +124,7 @@ pub Migrations is db.Schema {
         """,
     ).block_rollback(),
 
-    // When the staff retimed an attachment, this locked its author's row, which held off the ending
-    // of the author's token. A revision's key only locks its caller's, whose token is held anyway.
+    // When the staff retimed an attachment, this key locked its author's row (src/locks.stet).
     db.step(
       "let_attachments_leave_accounts_unlocked",
       "alter table attachment drop constraint attachment_author_id_fkey",

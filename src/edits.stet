@@ -70,12 +70,12 @@ fn edit_shot(animator: Animator, edit tx: Tx, shot_id: Int, wanted: Edit) -> Out
 
 fn save(edit tx: Tx, animator: Animator, shot_id: Int, wanted: Edit) -> Saved {
   shot = history.lock(edit tx, animator, shot_id)
-  first_id = shots.next_attachment_id(edit tx, shot_id, shot.next_revision)
+  first_id = shots.next_attachment_id(edit tx, shot_id, shot.lock.next_revision)
   change = wanted.change(animator, shot.attachments, first_id)
   if change.added == change.removed { return Saved { revision: none, attachments: change.added } }
 
   history.save(edit tx, animator, shot, change)
-  Saved { revision: shot.next_revision, attachments: change.added }
+  Saved { revision: shot.lock.next_revision, attachments: change.added }
 }
 
 // This takes no lock, so a long plan doesn't hold up the shot's other animators.

@@ -66,9 +66,8 @@ fn main() {
   // Check the settings first, since a migration can't be undone.
   http_config.validate(host)
 
-  // Transactions behave as if they ran one at a time, across all copies of the server. So what a
-  // handler has checked is still true when it commits. That order needn't be the order of their
-  // answers, so a write also locks its caller's token (src/access.stet).
+  // Transactions behave as if they ran one at a time, across all copies of the server.
+  // src/locks.stet says why a write takes locks as well.
   var opened = db.open_from_settings(db.all_serializable())
   opened.migrate<database.Migrations>()
 

@@ -8,7 +8,9 @@ Accounts is tables.Shared {
   fixed = ["added_by"]
 }
 
-pub fn accounts_for_staff(_: HeldStaff) -> sql.Writable<Accounts, sql.Everyone> { Accounts.rows() }
+pub fn accounts_for_staff(_: StaffWriter) -> sql.Writable<Accounts, sql.Everyone> {
+  Accounts.rows()
+}
 
 pub fn account_names() -> sql.Rows<NamedAccount> { "select id, name from {Accounts.rows()}" }
 
@@ -31,7 +33,7 @@ pub Shots is row_ids.Table {
 }
 
 pub fn shots() -> sql.Rows<Shots> { Shots.rows().read_only() }
-pub fn shots_to_change(_: HeldAnimator) -> sql.Writable<Shots, sql.Everyone> { Shots.rows() }
+pub fn shots_to_change(_: AnimatorWriter) -> sql.Writable<Shots, sql.Everyone> { Shots.rows() }
 
 pub type Revisions {}
 Revisions is tables.Shared { name = "revision" }
@@ -40,7 +42,7 @@ pub fn revisions(shot_id: Int) -> sql.Rows<Revisions> {
   Revisions.rows().where("shot_id = {shot_id}").read_only()
 }
 
-pub fn revisions_to_add(_: HeldAnimator) -> sql.Writable<Revisions, sql.Everyone> {
+pub fn revisions_to_add(_: AnimatorWriter) -> sql.Writable<Revisions, sql.Everyone> {
   Revisions.rows()
 }
 
@@ -52,7 +54,7 @@ pub fn attachments(shot_id: Int) -> sql.Rows<Attachments> {
 }
 
 pub fn attachments_to_change(
-  _: HeldAnimator,
+  _: AnimatorWriter,
   shot_id: Int,
 ) -> sql.Writable<Attachments, sql.Everyone> {
   Attachments.rows().restrict_to("shot_id = {shot_id}")

@@ -50,9 +50,9 @@ fn list_shots(_: Reader, edit tx: Tx, paging: owned.Wanted<100>) -> Page<Shot> {
 data NewShot is Json { name: Name }
 
 fn add_shot(animator: Animator, edit tx: Tx, new: NewShot) -> Created<Shot> {
-  held = access.hold_token(edit tx, animator)
+  writer = access.lock_token(edit tx, animator)
   added = tx.execute_one<Shot>("""
-    insert into {access.shots_to_change(held)} (name) values ({new.name})
+    insert into {access.shots_to_change(writer)} (name) values ({new.name})
     on conflict (name) do nothing returning *
     """)
 
