@@ -11,6 +11,7 @@ import ./history { Locked }
 import ./names { Name }
 import ./rigs { Attachment }
 import ./shots
+import ./stored
 import ./unread
 
 pub fn add_routes(edit router: http.Router<Bearer>) {
@@ -24,7 +25,7 @@ data Listing is Json { revision: Int, items: List<Attachment> }
 
 fn list_attachments(_: Reader, edit tx: Tx, shot_id: Int) -> Listing {
   revision = shots.find(edit tx, shot_id).last_revision
-  Listing { revision, items: shots.current_attachments(edit tx, shot_id) }
+  Listing { revision, items: stored.current_attachments(edit tx, shot_id) }
 }
 
 pub data NewAttachment is Json { child: Name, parent: Name, frames: Frames }
@@ -39,18 +40,17 @@ fn publish(
   shot_id: Int,
   new: NewAttachment,
 ) -> Created<Attachment> {
-  shot = history.lock(edit tx, animator, shot_id)
-  link =
-    new.published(shots.next_attachment_id(edit tx, shot_id, shot.lock.next_revision), animator)
-  history.save(edit tx, animator, shot, changes.publish(shot.attachments, link))
+  locked = history.lock(edit tx, animator, shot_id)
+  link = new.published(locked.shot.next_id(edit tx), animator)
+  history.save(edit tx, animator, locked, changes.publish(locked.shot.attachments, link))
   Created(link)
 }
 
 fn retime(animator: Animator, edit tx: Tx, shot_id: Int, id: Int, frames: Frames) -> Attachment {
-  shot = history.lock(edit tx, animator, shot_id)
-  link = find_to_change(animator, shot, id)
+  locked = history.lock(edit tx, animator, shot_id)
+  link = find_to_change(animator, locked, id)
   if frames != link.frames {
-    history.save(edit tx, animator, shot, changes.retime(shot.attachments, link, frames))
+    history.save(edit tx, animator, locked, changes.retime(locked.shot.attachments, link, frames))
   }
 
   Attachment { ..link, frames }
@@ -58,13 +58,13 @@ fn retime(animator: Animator, edit tx: Tx, shot_id: Int, id: Int, frames: Frames
 
 fn withdraw(animator: Animator, edit tx: Tx, shot_id: Int, id: Int, body: http.Body) {
   unread.check_body(body)
-  shot = history.lock(edit tx, animator, shot_id)
-  link = find_to_change(animator, shot, id)
-  history.save(edit tx, animator, shot, changes.withdraw(shot.attachments, link))
+  locked = history.lock(edit tx, animator, shot_id)
+  link = find_to_change(animator, locked, id)
+  history.save(edit tx, animator, locked, changes.withdraw(locked.shot.attachments, link))
 }
 
-fn find_to_change(animator: Animator, shot: Locked, id: Int) -> Attachment {
-  link = find(shot.attachments, id)
+fn find_to_change(animator: Animator, locked: Locked, id: Int) -> Attachment {
+  link = find(locked.shot.attachments, id)
   if not access.may_change_work_of(animator, link.author_id) { fail not_the_author() }
   link
 }

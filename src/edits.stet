@@ -14,6 +14,7 @@ import ./plans { Stage }
 import ./refusals
 import ./rigs { Attachment }
 import ./shots
+import ./stored { Standing }
 
 // The largest edit has 200 names of 200 bytes, and JSON can spend six bytes on each of those. A dry
 // run's reply is held whole, and the longest that we know of takes about 630 MB.
@@ -69,36 +70,37 @@ fn edit_shot(animator: Animator, edit tx: Tx, shot_id: Int, wanted: Edit) -> Out
 }
 
 fn save(edit tx: Tx, animator: Animator, shot_id: Int, wanted: Edit) -> Saved {
-  shot = history.lock(edit tx, animator, shot_id)
-  first_id = shots.next_attachment_id(edit tx, shot_id, shot.lock.next_revision)
-  change = wanted.change(animator, shot.attachments, first_id)
+  locked = history.lock(edit tx, animator, shot_id)
+  change = wanted.change(edit tx, animator, locked.shot)
   if change.added == change.removed { return Saved { revision: none, attachments: change.added } }
 
-  history.save(edit tx, animator, shot, change)
-  Saved { revision: shot.lock.next_revision, attachments: change.added }
+  history.save(edit tx, animator, locked, change)
+  Saved { revision: locked.shot.next_revision, attachments: change.added }
 }
 
 // This takes no lock, so a long plan doesn't hold up the shot's other animators.
 fn try_out(edit tx: Tx, animator: Animator, shot_id: Int, wanted: Edit) -> Tried {
-  revision = shots.find(edit tx, shot_id).last_revision + 1
-  links = shots.current_attachments(edit tx, shot_id)
-  change = wanted.change(animator, links, shots.next_attachment_id(edit tx, shot_id, revision))
-  rig = changes.rig_after(links, change.removed, change.added)
+  shot = stored.standing(edit tx, shot_id, shots.find(edit tx, shot_id).last_revision + 1)
+  change = wanted.change(edit tx, animator, shot)
+  rig = changes.rig_after(shot.attachments, change.removed, change.added)
   Tried { attachments: change.added, stages: change.revised.stages(rig) }
 }
 
 // Fails with the first refusal that applies. The change's attachments are in order of id.
-fn Edit.change(self, animator: Animator, links: [Attachment], first_id: Int) -> Change {
+fn Edit.change(self, edit tx: Tx, animator: Animator, shot: Standing) -> Change {
   claim if succeeds {
-    changes.keeps_sound(links, result) and changes.is_told_exactly(links, result)
+    changes.keeps_sound(shot.attachments, result)
+      and changes.is_told_exactly(shot.attachments, result)
   }
 
   claim if succeeds {
     every link in result.removed {
-      links.has(link) and access.may_change_work_of(animator, link.author_id)
+      shot.attachments.has(link) and access.may_change_work_of(animator, link.author_id)
     }
   }
 
+  links = shot.attachments
+  first_id = shot.next_id(edit tx)
   ids = ids_in(@retime, @withdraw).sorted()
   unknown = ids.filter(id => not links.any(link => link.id == id))
   if not unknown.is_empty() { fail refusals.with_ids(error.not_found(), unknown) }

@@ -5,30 +5,29 @@ import ./access { Animator, ShotLock }
 import ./changes { Change }
 import ./frames { Frames }
 import ./names { Name }
-import ./rigs { Attachment }
-import ./shots
+import ./stored { Standing }
 
-// A locked shot's attachments, from which one change can be saved.
-pub check Locked { pub lock: ShotLock, pub attachments: List<Attachment> }
+// A locked shot, to which one change can be saved.
+pub check Locked { taken: ShotLock, pub shot: Standing }
 
 pub fn lock(edit tx: Tx, animator: Animator, shot_id: Int) -> Locked {
   taken = access.lock_shot(edit tx, animator, shot_id)
-  Locked { lock: taken, attachments: shots.current_attachments(edit tx, shot_id) }
+  Locked { taken, shot: stored.standing(edit tx, shot_id, taken.next_revision) }
 }
 
 // Every route that calls this has to prove these rules, including one that's added later.
-pub fn save(edit tx: Tx, animator: Animator, shot: Locked, change: Change) {
-  proved require changes.keeps_sound(shot.attachments, change)
-  proved require changes.is_told_exactly(shot.attachments, change)
+pub fn save(edit tx: Tx, animator: Animator, locked: Locked, change: Change) {
+  proved require changes.keeps_sound(locked.shot.attachments, change)
+  proved require changes.is_told_exactly(locked.shot.attachments, change)
   proved require every link in change.removed {
-    shot.attachments.has(link) and access.may_change_work_of(animator, link.author_id)
+    locked.shot.attachments.has(link) and access.may_change_work_of(animator, link.author_id)
   }
 
-  (shot_id, revision) = (shot.lock.shot_id, shot.lock.next_revision)
-  record(edit tx, shot.lock, change)
+  (shot_id, revision) = (locked.taken.shot_id, locked.taken.next_revision)
+  record(edit tx, locked.taken, change)
 
   // The old versions all go first, since the database looks for a double hold at each insert.
-  rows = access.attachments_to_change(shot.lock.writer, shot_id)
+  rows = access.attachments_to_change(locked.taken.writer, shot_id)
   for link in change.removed {
     tx.must_change("update {rows} set until = {revision} where id = {link.id} and until is null")
   }

@@ -9,6 +9,7 @@ import ./drivers { Driven, Stretch }
 import ./frames { Frame, Frames }
 import ./names { Name }
 import ./shots
+import ./stored
 
 pub fn add_routes(edit router: http.Router<Bearer>) {
   router.query("GET /shots/:shot_id/drivers", show_timeline)
@@ -25,7 +26,7 @@ fn show_timeline(_: Reader, edit tx: Tx, shot_id: Int, wanted: Wanted) -> Timeli
   }
 
   revision = shots.find(edit tx, shot_id).last_revision
-  rig = shots.current_rig(edit tx, shot_id)
+  rig = stored.current_rig(edit tx, shot_id)
   stretches = drivers.timeline(rig, wanted.object, Frames(wanted.first, wanted.last))
   Timeline { revision, stretches }
 }
@@ -34,5 +35,5 @@ data FrameView is Json { revision: Int, objects: List<Driven> }
 
 fn show_frame(_: Reader, edit tx: Tx, shot_id: Int, frame: Frame) -> FrameView {
   revision = shots.find(edit tx, shot_id).last_revision
-  FrameView { revision, objects: drivers.on_frame(shots.current_rig(edit tx, shot_id), frame) }
+  FrameView { revision, objects: drivers.on_frame(stored.current_rig(edit tx, shot_id), frame) }
 }

@@ -14,6 +14,7 @@ import ./names { Name }
 import ./plans { Stage, Step }
 import ./rigs { Rig }
 import ./shots
+import ./stored
 
 pub fn add_routes(edit router: http.Router<Bearer>) {
   router.query("GET /shots/:shot_id/revisions", list_revisions)
@@ -112,7 +113,7 @@ fn cover(edit tx: Tx, shot_id: Int, unseen: Unseen) -> Covered {
   var revised = find_unseen(edit tx, shot_id, unseen).map(revision => revision.revised())
   loop {
     through = unseen.after + revised.size  // Revisions are numbered with no gaps.
-    rig = shots.rig_at(edit tx, shot_id, through)
+    rig = stored.rig_at(edit tx, shot_id, through)
     if revised.size <= 1 or backlog.is_short(rig, revised, backlog.max_pieces) {
       return Covered { revised, through, rig }
     }
@@ -145,5 +146,5 @@ fn find_with_rig(edit tx: Tx, shot_id: Int, number: Int) -> (Revision, Rig) {
     tx.one<Revision>("select * from {access.revisions(shot_id)} where number = {number}")
   )
 
-  (revision, shots.rig_at(edit tx, shot_id, number))
+  (revision, stored.rig_at(edit tx, shot_id, number))
 }

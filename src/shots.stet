@@ -1,4 +1,4 @@
-// The routes for shots. A shot keeps its objects apart from those of every other shot.
+// Finds, lists and adds shots. A shot keeps its objects apart from those of every other shot.
 import error
 import json { Json }
 import sql { Row }
@@ -9,7 +9,6 @@ import server/row_ids { Id }
 import server/verbs { Verbs }
 import ./access { Animator, Bearer, Reader, Shots }
 import ./names { Name }
-import ./rigs { Attachment, Rig }
 
 pub fn add_routes(edit router: http.Router<Bearer>) {
   router.query("GET /shots", list_shots)
@@ -19,29 +18,6 @@ pub fn add_routes(edit router: http.Router<Bearer>) {
 pub data Shot is Json, Row { id: Id<Shots>, name: Name, last_revision: Int }
 
 pub fn find(edit tx: Tx, id: Int) -> Shot { error.found(tx.find<Shot>(access.shots(), id)) }
-
-pub fn current_attachments(edit tx: Tx, id: Int) -> List<Attachment> {
-  tx.all<Attachment>("select * from {access.attachments(id)} where until is null order by id")
-}
-
-// The id of the first attachment that this revision publishes. Withdrawn ones count, so that no id
-// is used twice.
-pub fn next_attachment_id(edit tx: Tx, id: Int, revision: Int) -> Int {
-  highest = tx.one<Int>("select id from {access.attachments(id)} order by id desc limit 1")
-    else return revision
-
-  max(revision, highest + 1)
-}
-
-pub fn current_rig(edit tx: Tx, id: Int) -> Rig { Rig(current_attachments(edit tx, id)) }
-
-// The rig as that revision left it, whatever has happened since.
-pub fn rig_at(edit tx: Tx, id: Int, revision: Int) -> Rig {
-  Rig(tx.all<Attachment>("""
-    select * from {access.attachments(id)}
-    where since <= {revision} and (until is null or until > {revision}) order by id
-    """))
-}
 
 fn list_shots(_: Reader, edit tx: Tx, paging: owned.Wanted<100>) -> Page<Shot> {
   tx.page<Shot>(access.shots(), "id", paging.page())
