@@ -1,14 +1,13 @@
 // The routes that animators publish attachments by. Each change is a revision of its shot.
-import error
 import json { Json }
 import server/db { Tx }
 import server/http { Created }
 import server/verbs { Verbs }
 import ./access { Animator, Bearer, Reader }
+import ./authoring { NewAttachment }
 import ./changes
 import ./frames { Frames }
-import ./history { Locked }
-import ./names { Name }
+import ./history
 import ./rigs { Attachment }
 import ./shots
 import ./stored
@@ -28,12 +27,6 @@ fn list_attachments(_: Reader, edit tx: Tx, shot_id: Int) -> Listing {
   Listing { revision, items: stored.current_attachments(edit tx, shot_id) }
 }
 
-pub data NewAttachment is Json { child: Name, parent: Name, frames: Frames }
-
-pub fn NewAttachment.published(self, id: Int, author: Animator) -> Attachment {
-  Attachment { id, child: @child, parent: @parent, frames: @frames, author_id: author.account_id }
-}
-
 fn publish(
   animator: Animator,
   edit tx: Tx,
@@ -48,7 +41,7 @@ fn publish(
 
 fn retime(animator: Animator, edit tx: Tx, shot_id: Int, id: Int, frames: Frames) -> Attachment {
   locked = history.lock(edit tx, animator, shot_id)
-  link = find_to_change(animator, locked, id)
+  link = find_one_to_change(animator, locked.shot.attachments, id)
   if frames != link.frames {
     history.save(edit tx, animator, locked, changes.retime(locked.shot.attachments, link, frames))
   }
@@ -59,20 +52,12 @@ fn retime(animator: Animator, edit tx: Tx, shot_id: Int, id: Int, frames: Frames
 fn withdraw(animator: Animator, edit tx: Tx, shot_id: Int, id: Int, body: http.Body) {
   unread.check_body(body)
   locked = history.lock(edit tx, animator, shot_id)
-  link = find_to_change(animator, locked, id)
+  link = find_one_to_change(animator, locked.shot.attachments, id)
   history.save(edit tx, animator, locked, changes.withdraw(locked.shot.attachments, link))
 }
 
-fn find_to_change(animator: Animator, locked: Locked, id: Int) -> Attachment {
-  link = find(locked.shot.attachments, id)
-  if not access.may_change_work_of(animator, link.author_id) { fail not_the_author() }
-  link
-}
-
-pub fn find(links: [Attachment], id: Int) -> Attachment {
-  error.found(links.first_where(link => link.id == id))
-}
-
-pub fn not_the_author() -> error.Error {
-  error.forbidden("Only its author or the staff may change an attachment.")
+// The id is in the path, so a refusal doesn't repeat it.
+fn find_one_to_change(animator: Animator, links: [Attachment], id: Int) -> Attachment {
+  found = authoring.find_to_change(animator, links, [id]) catch denial { fail denial.failure }
+  found[0]
 }

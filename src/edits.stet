@@ -1,12 +1,11 @@
 // The route that changes several attachments as one revision, or tries that out.
-import error
 import json { Json }
 import server/db { Tx }
 import server/http
 import server/row_ids
 import server/verbs { Verbs }
 import ./access { Animator, Bearer }
-import ./attachments { NewAttachment }
+import ./authoring { NewAttachment }
 import ./changes { Change }
 import ./frames { Frames }
 import ./history
@@ -99,22 +98,14 @@ fn Edit.change(self, edit tx: Tx, animator: Animator, shot: Standing) -> Change 
     }
   }
 
-  links = shot.attachments
-  first_id = shot.next_id(edit tx)
   ids = ids_in(@retime, @withdraw).sorted()
-  unknown = ids.filter(id => not links.any(link => link.id == id))
-  if not unknown.is_empty() { fail refusals.with_ids(error.not_found(), unknown) }
-
-  removed = ids.map(id => attachments.find(links, id))
-  barred = removed.filter(link => not access.may_change_work_of(animator, link.author_id))
-  if not barred.is_empty() {
-    fail refusals.with_ids(attachments.not_the_author(), barred.map(link => link.id))
+  removed = authoring.find_to_change(animator, shot.attachments, ids) catch denial {
+    fail refusals.with_ids(denial.failure, denial.ids)
   }
 
-  var added = @retime.sorted_by(retiming => retiming.id).map(retiming => {
-    Attachment { ..attachments.find(links, retiming.id), frames: retiming.frames }
-  })
-
+  new_frames = Map.of(@retime, retiming => (retiming.id, retiming.frames))
+  var added = removed.filter_map(link => Attachment { ..link, frames: try new_frames.get(link.id) })
+  first_id = shot.next_id(edit tx)
   for at, new in @publish { added.push(new.published(first_id + at, animator)) }
-  changes.combine(links, removed, added)
+  changes.combine(shot.attachments, removed, added)
 }
