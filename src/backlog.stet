@@ -5,7 +5,7 @@
 // revised down the rig as the last of them left it.
 import ./changes { Revised }
 import ./frames { Frame }
-import ./meaning { has_same_chain, includes, is_reached, is_sound, moves_with, recomputes }
+import ./meaning { has_same_links, includes, is_reached, is_sound, moves_with, recomputes }
 import ./names { Name }
 import ./plans { Stage, Step }
 import ./rigs { Attachment, Rig }
@@ -26,7 +26,7 @@ pub fn stages(rig: Rig, backlog: [Revised]) -> List<Stage> {
     }
   }
 
-  plans.stages_of_edit(rig, revised_in(backlog))
+  plans.stages_of_several(rig, revised_in(backlog))
 }
 
 // Whether the plan is sure to be short, without working it out. Each revised range is a piece, and
@@ -88,20 +88,16 @@ pub data Past { revised: Revised, before: List<Attachment>, after: List<Attachme
 spec fn was_saved(past: Past) -> Bool {
   is_sound(past.before)
     and is_sound(past.after)
-    and has_same(past.after, past.rig.attachments)
+    and has_same_links(past.after, past.rig.attachments)
     and (past.after == past.before or match past.revised {
       :one(object, ranges) => meaning.reaches_what_differs(past.before, past.after, object, ranges)
       :several(changed) => meaning.lists_changed_parents(past.before, past.after, changed)
     })
 }
 
-spec fn has_same(links: [Attachment], others: [Attachment]) -> Bool {
-  (every link in links { others.has(link) }) and every link in others { links.has(link) }
-}
-
 spec fn is_history(history: [Past]) -> Bool {
   (every past in history { was_saved(past) })
-    and every at in 1..history.size { has_same(history[at].before, history[at - 1].after) }
+    and every at in 1..history.size { has_same_links(history[at].before, history[at - 1].after) }
 }
 
 pub proof fn has_all_their_work(history: [Past], backlog: [Revised], object: Name, frame: Frame) {
@@ -112,7 +108,7 @@ pub proof fn has_all_their_work(history: [Past], backlog: [Revised], object: Nam
   }
 
   last = history[history.size - 1]
-  meaning.removing_is_sound(last.after, last.rig.attachments)
+  meaning.same_links_are_as_sound(last.after, last.rig.attachments)
   last_rig_will_do(history, history.size - 1, object, frame)
 }
 
@@ -147,7 +143,7 @@ proof fn unreached_keeps_its_leaders(
   object: Name,
   frame: Frame,
 ) {
-  require was_saved(past), has_same(earlier, past.before)
+  require was_saved(past), has_same_links(earlier, past.before)
   claim reaches(past.rig.attachments, past.revised, object, frame) or every leader: Name {
     moves_with(earlier, object, leader, frame)
       == moves_with(past.rig.attachments, object, leader, frame)

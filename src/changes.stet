@@ -10,7 +10,8 @@ import ./plans { Stage, Step }
 import ./refusals
 import ./rigs { Attachment, Rig }
 
-// The longest plan for n attachments has about n * n / 4 steps, and has to fit in one reply.
+// A plan has to fit in one reply, and its length grows as the square of this. A movement's can have
+// 303,000 steps, and the longest that we know how to make for an edit has 685,000.
 const max_per_shot = 1_000
 
 pub type Cause = moved | attached | retimed | withdrawn | edited
@@ -25,7 +26,7 @@ pub type Revised = one(Name, List<Frames>) | several(List<Step>)
 pub fn Revised.stages(self, rig: Rig) -> List<Stage> {
   match self {
     :one(object, ranges) => plans.stages(rig, object, ranges)
-    :several(changed) => plans.stages_of_edit(rig, changed)
+    :several(changed) => plans.stages_of_several(rig, changed)
   }
 }
 
@@ -132,8 +133,7 @@ pub fn combine(links: [Attachment], removed: [Attachment], added: [Attachment]) 
   claim if succeeds { is_told_exactly(links, result) }
 
   (before, after) = (Rig(links), rig_after(links, removed, added))
-  proof if is_sound(left) { meaning.removing_is_sound(left, after.attachments) }
-  proof if is_sound(after.attachments) { meaning.removing_is_sound(after.attachments, left) }
+  proof meaning.same_links_are_as_sound(left, after.attachments)
   if conflicts.refusal_of_rig(after) is some(refusal) { fail refusals.to_error(after, refusal) }
   check_room(after.attachments.size)
   changed = plans.merged(unmatched(removed, after) + unmatched(added, before))

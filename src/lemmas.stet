@@ -274,6 +274,16 @@ pub proof fn removing_is_sound(links: [Attachment], kept: [Attachment]) {
   }
 }
 
+// The order in which attachments are loaded or sorted makes no difference.
+pub proof fn same_links_are_as_sound(links: [Attachment], others: [Attachment]) {
+  require has_same_links(links, others)
+  claim is_sound(links) == is_sound(others)
+
+  // Each list is the other with none of its attachments removed.
+  if is_sound(links) { removing_is_sound(links, others) }
+  if is_sound(others) { removing_is_sound(others, links) }
+}
+
 pub proof fn harmless_has_no_conflict(links: [Attachment], new: Attachment) {
   require is_harmless(links, new)
   claim is_sound(links)

@@ -148,6 +148,11 @@ pub spec fn is_harmless(links: [Attachment], new: Attachment) -> Bool {
   not links.has(new) and is_sound(links + [new])
 }
 
+// Whether both lists have the same attachments, in any order.
+pub spec fn has_same_links(links: [Attachment], others: [Attachment]) -> Bool {
+  (every link in links { others.has(link) }) and every link in others { links.has(link) }
+}
+
 // Whether the object follows the same objects on the frame, in the same order, before and after.
 pub spec fn has_same_chain(
   before: [Attachment],

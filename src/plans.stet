@@ -75,9 +75,9 @@ pub fn stages(rig: Rig, revised: Name, ranges: [Frames]) -> List<Stage> {
   stages_below(rig, ranges.map(frames => Step { object: rig.share(revised), frames }))
 }
 
-// The plan for an edit, which changed the parents of these steps' objects, or for a backlog that
-// revised them. One that now follows another of them has to wait for it.
-pub fn stages_of_edit(rig: Rig, changed: [Step]) -> List<Stage> {
+// The plan for several objects that are revised together, by an edit or by a backlog of revisions.
+// One that now follows another of them has to wait for it.
+pub fn stages_of_several(rig: Rig, changed: [Step]) -> List<Stage> {
   claim terminates
   claim never panics except [rigs.give_up]
   claim every object: Name, frame: Frame {
@@ -244,8 +244,7 @@ pub proof fn has_what_differs(
   ranges: [Frames],
 ) {
   require meaning.reaches_what_differs(before, after, revised, ranges)
-  require every link in after { rig.attachments.has(link) }
-  require every link in rig.attachments { after.has(link) }
+  require meaning.has_same_links(after, rig.attachments)
   claim every object: Name, frame: Frame {
     if stages(rig, revised, ranges) returns plan {
       has(plan, object, frame) != meaning.has_same_chain(before, after, object, frame)
@@ -264,11 +263,10 @@ pub proof fn edit_has_what_differs(
   changed: [Step],
 ) {
   require is_sound(before), is_sound(after), meaning.lists_changed_parents(before, after, changed)
-  require every link in after { rig.attachments.has(link) }
-  require every link in rig.attachments { after.has(link) }
-  claim if stages_of_edit(rig, changed) returns plan { is_in_order(plan, rig.attachments) }
+  require meaning.has_same_links(after, rig.attachments)
+  claim if stages_of_several(rig, changed) returns plan { is_in_order(plan, rig.attachments) }
   claim every object: Name, frame: Frame {
-    if stages_of_edit(rig, changed) returns plan {
+    if stages_of_several(rig, changed) returns plan {
       has(plan, object, frame) != meaning.has_same_chain(before, after, object, frame)
     }
   } by {
@@ -276,7 +274,7 @@ pub proof fn edit_has_what_differs(
     meaning.reach_was_there(rig.attachments, after, changed, object, frame)
   }
 
-  meaning.removing_is_sound(after, rig.attachments)
+  meaning.same_links_are_as_sound(after, rig.attachments)
 }
 
 spec fn has_parent_in(steps: [Step], links: [Attachment], object: Str, frame: Int) -> Bool {
@@ -297,12 +295,12 @@ pub fn followers(rig: Rig, steps: [Step]) -> List<Step> {
       recomputes(found, object, frame) == has_parent_in(steps[..at], rig.attachments, object, frame)
     }
 
-    held = rig.with_parent(step.object.value)
-    for link_at, link in held {
+    attached = rig.with_parent(step.object.value)
+    for link_at, link in attached {
       invariant every object: Name, frame: Frame {
         recomputes(found, object, frame)
           == (has_parent_in(steps[..at], rig.attachments, object, frame)
-            or (step.frames.has(frame) and not meaning.is_free(held[..link_at], object, frame)))
+            or (step.frames.has(frame) and not meaning.is_free(attached[..link_at], object, frame)))
       }
 
       frames = link.frames.overlap(step.frames) else continue

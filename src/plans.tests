@@ -67,13 +67,13 @@ test "in an edit, a changed object waits for the furthest changed one that it fo
     attach(3, "arm", "cart", 1, 20),
   ])
 
-  expect stages_of_edit(rig, [redo("arm", 10, 20), redo("cup", 1, 20)]) == [
+  expect stages_of_several(rig, [redo("arm", 10, 20), redo("cup", 1, 20)]) == [
     [redo("arm", 10, 20), redo("cup", 1, 9), redo("cup", 13, 20)],
     [redo("hand", 10, 12)],
     [redo("cup", 10, 12)],
   ]
 
-  expect stages_of_edit(rig, []) == []
+  expect stages_of_several(rig, []) == []
 }
 
 test "the plan between any two shots agrees with the model" (
@@ -82,6 +82,6 @@ test "the plan between any two shots agrees with the model" (
   later: List<Wish>,
 ) {
   (before, after) = (model.granted(shared + earlier), model.granted(later + shared))
-  expect stages_of_edit(Rig(after), model.changed(before, after))
+  expect stages_of_several(Rig(after), model.changed(before, after))
     == model.plan_between(before, after)
 }
