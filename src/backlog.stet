@@ -149,7 +149,8 @@ proof fn unreached_keeps_its_leaders(
       == moves_with(past.rig.attachments, object, leader, frame)
   }
 
-  // The order in which attachments are loaded makes no difference.
+  // The order in which attachments are loaded makes no difference, since each list of a pair has
+  // every chain that the other has.
   prove every leader: Name {
     moves_with(earlier, object, leader, frame) == moves_with(past.before, object, leader, frame)
       and moves_with(past.after, object, leader, frame)
